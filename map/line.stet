@@ -1,0 +1,69 @@
+// Fits a line to sorted addresses that were written to consecutive flash pages.
+//
+// A line stays inside one group of 256 addresses, so it sees an address as a one-byte offset.
+
+// Pages per address, in 256ths. It's never above one, since no address takes two pages. Eight bits
+// are enough to follow any regular stride across a group without a miss.
+pub type Slope = Int where 1 <= it <= 256
+
+// Passes through `base_page` at the offset `origin`.
+pub data Line { origin: u8, slope: Slope, base_page: u32 }
+
+pub fn Line.page_at(self, offset: u8) -> Int {
+  @base_page + ((Int(offset) - @origin) * @slope + 128) / 256
+}
+
+// A line, and how many of the leading offsets it serves.
+pub data Fit { line: Line, count: Size }
+
+// Fits as many of the leading offsets as one line through the first of them can serve. The offsets
+// ascend, and `offsets[i]` is on page `first_page + i`.
+//
+// `last_page` ends the run that they were written in. No guess may leave that run, however near it
+// is, since only the run's own labels can correct a miss.
+pub fn fit(offsets: [u8], first_page: u32, last_page: u32, max_error: u8) -> Fit {
+  require 1 <= offsets.size <= 256
+  require first_page + offsets.size - 1 <= last_page
+  claim 1 <= result.count <= offsets.size
+  claim every i in 0..result.count {
+    (result.line.page_at(offsets[i]) - (first_page + i)).abs() <= max_error
+  }
+
+  claim every i in 0..result.count { first_page <= result.line.page_at(offsets[i]) <= last_page }
+
+  // Each offset narrows the range of slopes that serve all of those so far.
+  origin = offsets[0]
+  var low: Slope = 1, high: Slope = 256, count = 1
+  while count < offsets.size {
+    invariant low <= high
+    invariant every i in 0..count { offsets[i] >= origin }
+    invariant every i in 0..count { (offsets[i] - origin) * low >= (i - max_error) * 256 - 128 }
+    invariant every i in 0..count {
+      (offsets[i] - origin) * high <= min(i + max_error, last_page - first_page) * 256 + 127
+    }
+
+    distance = Int(offsets[count]) - origin
+    if distance <= 0 { panic("the offsets ascend") }
+
+    least_rise = (count - max_error) * 256 - 128
+    most_rise = min(count + max_error, Int(last_page) - first_page) * 256 + 127
+    next_low = if distance * low < least_rise { least_rise.ceil_div(distance) } else { low }
+    next_high = if distance * high > most_rise { most_rise / distance } else { high }
+    if next_low > next_high { break }
+
+    (low, high) = (next_low, next_high)
+    count += 1
+  }
+
+  // Any slope in the range is safe. The one nearest the chord makes a regular stride exact.
+  slope = chord_slope(offsets[..count]).clamp(low, high)
+  Fit { line: Line { origin, slope, base_page: first_page }, count }
+}
+
+// The slope from the first offset to the last, to the nearest 256th.
+fn chord_slope(offsets: [u8]) -> Int {
+  require 1 <= offsets.size <= 256
+
+  span = Int(offsets[offsets.size - 1]) - offsets[0]
+  if span == 0 { 256 } else { ((offsets.size - 1) * 256 + span / 2) / span }
+}
