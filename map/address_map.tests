@@ -1,0 +1,79 @@
+import random
+
+test "a newer segment hides only the addresses that it covers" {
+  var map = AddressMap(256, 0)
+  map.learn([10, 11, 12, 13, 14], 100)
+  map.learn([9, 11, 13], 200)
+  expect List.filled_by(8, i => map.guess(u32(8 + i))) == [none, 200, 100, 201, 102, 202, 104, none]
+}
+
+test "the newest wins between points and longer segments" {
+  var map = AddressMap(256, 0)
+  for address in 1..=4 { map.learn([u32(address)], u32(address * 10)) }
+  map.learn([1, 3], 100)
+  map.learn([3], 200)
+  map.learn([4], 300)
+  expect List.filled_by(5, i => map.guess(u32(i))) == [none, 100, 20, 200, 300]
+}
+
+test "a run can end on the last page that there can be" {
+  var map = AddressMap(512, 4)
+  map.learn([254, 255, 256], u32.max_value() - 2)
+  expect map.guess(255) == u32.max_value() - 1
+  expect map.guess(256) == u32.max_value()
+}
+
+const test_capacity = 600
+
+// Run n starts at page n * run_spacing, so a guess shows which run it came from.
+const run_spacing = 1000
+
+fn random_run(edit rng: random.Rng) -> List<u32> {
+  var run = List<u32>(), address = rng.below(test_capacity)
+  (size, widest_step) = (1 << rng.below(9), 1 << rng.below(7))
+  while run.size < size and address < test_capacity {
+    run.push(u32(address))
+    address += 1 + rng.below(widest_step)
+  }
+
+  run
+}
+
+fn expect_near(guess: Int, address: u32, runs: [List<u32>], max_error: u8) {
+  run = runs[guess / run_spacing]
+  position = run.find(address) else panic("the segment covers an address that its run lacks")
+  expect guess % run_spacing < run.size
+  expect (guess % run_spacing - position).abs() <= max_error
+}
+
+// Checks every segment, hidden or not, and the guess for every address.
+fn expect_map_of(map: AddressMap, runs: [List<u32>], max_error: u8) {
+  for index, each_group in map.groups {
+    each_group.each_segment((fitted, covered) => covered.each(offset => {
+      expect_near(fitted.page_at(offset), u32(index * 256 + offset), runs, max_error)
+    }))
+  }
+
+  var newest_run = Map<u32, Int>()
+  for number, run in runs {
+    for address in run { newest_run[address] = number }
+  }
+
+  for address in 0..test_capacity {
+    guess = map.guess(u32(address))
+    expect guess.map(page => Int(page) / run_spacing) == newest_run.get(u32(address))
+    if guess is some(page) { expect_near(page, u32(address), runs, max_error) }
+  }
+}
+
+test "every segment is within the error, and each address finds its newest run" (seed: Int) {
+  var rng = random.new(seed), runs = List<List<u32>>()
+  max_error = u8((1 << rng.below(9)) - 1)
+  var map = AddressMap(test_capacity, max_error)
+  for number in 0..1 + rng.below(60) {
+    runs.push(random_run(edit rng))
+    map.learn(runs[number], u32(number * run_spacing))
+  }
+
+  expect_map_of(map, runs, max_error)
+}
