@@ -3,13 +3,22 @@
 
 import ./group { Group }
 import ./line
+import ./offsets { Offsets }
 
 const group_size = 256
 
-pub type AddressMap { max_error: u8, groups: List<Group> }
+pub type AddressMap { max_error: u8, compact_after: u32?, groups: List<Group> }
 
-pub fn AddressMap.new(capacity: Size, max_error: u8) -> AddressMap {
-  AddressMap { max_error, groups: List.filled(capacity.ceil_div(group_size), Group()) }
+// `overlaps` counts an address once for each segment that covers it from beneath a newer one.
+pub data Census { addresses: Int = 0, segments: Int = 0, overlaps: Int = 0, bytes: Int = 0 }
+
+// With `compact_after`, a group compacts itself each time that it has learned that many pages.
+pub fn AddressMap.new(capacity: Size, max_error: u8, compact_after: u32? = none) -> AddressMap {
+  AddressMap {
+    max_error,
+    compact_after,
+    groups: List.filled(capacity.ceil_div(group_size), Group()),
+  }
 }
 
 // Returns a page that's within the error of the address's newest page, and in the same run.
@@ -50,4 +59,30 @@ fn AddressMap.learn_in_group(
     @groups[index].add(found.line, offsets[done..done + found.count])
     done += found.count
   }
+
+  if @compact_after is some(limit) { @groups[index].flatten_if_due(offsets.size, limit) }
+}
+
+// Leaves each address covered by just one segment. No guess changes.
+pub fn AddressMap.compact(edit self) {
+  for edit each_group in @groups { each_group.flatten() }
+}
+
+// Walks the whole map.
+pub fn AddressMap.census(self) -> Census {
+  var census = Census {}
+  for each_group in @groups {
+    var seen = Offsets(), entries = 0
+    each_group.each_segment((_, covered) => {
+      census.segments += 1
+      entries += covered.count()
+      seen.add_all(covered)
+    })
+
+    census.addresses += seen.count()
+    census.overlaps += entries - seen.count()
+    census.bytes += each_group.memory_size()
+  }
+
+  census
 }

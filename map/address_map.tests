@@ -23,6 +23,33 @@ test "a run can end on the last page that there can be" {
   expect map.guess(256) == u32.max_value()
 }
 
+test "compaction drops a hidden segment, cuts a partly hidden one and makes a point of a remnant" {
+  var map = AddressMap(256, 0)
+  map.learn([0, 1, 2], 100)
+  map.learn([10, 11, 12, 13, 14], 200)
+  map.learn([20, 21], 300)
+  map.learn([0, 1, 2], 400)
+  map.learn([12, 20], 500)
+  expect map.census() == Census { addresses: 10, segments: 5, overlaps: 5, bytes: 32 + 5 * 9 }
+
+  // The cut segment gains one byte of bitmap.
+  map.compact()
+  expect map.census() == Census { addresses: 10, segments: 4, bytes: 32 + 9 + 9 + 10 + 5 }
+  expect map.guess(13) == 203 and map.guess(12) == 500 and map.guess(21) == 301
+}
+
+test "a group compacts itself once it has learned enough pages" {
+  var map = AddressMap(512, 0, compact_after: 6)
+  map.learn([300, 301], 0)
+  map.learn([300, 301], 2)
+  overlaps = List.filled_by(6, round => {
+    map.learn([0, 1], u32(10 + round * 2))
+    map.census().overlaps
+  })
+
+  expect overlaps == [2, 4, 2, 4, 6, 2]  // The other group's two stay.
+}
+
 const test_capacity = 600
 
 // Run n starts at page n * run_spacing, so a guess shows which run it came from.
@@ -69,11 +96,17 @@ fn expect_map_of(map: AddressMap, runs: [List<u32>], max_error: u8) {
 test "every segment is within the error, and each address finds its newest run" (seed: Int) {
   var rng = random.new(seed), runs = List<List<u32>>()
   max_error = u8((1 << rng.below(9)) - 1)
-  var map = AddressMap(test_capacity, max_error)
+  var map = AddressMap(test_capacity, max_error, compact_after: each(none, 1, 100))
   for number in 0..1 + rng.below(60) {
     runs.push(random_run(edit rng))
     map.learn(runs[number], u32(number * run_spacing))
   }
 
   expect_map_of(map, runs, max_error)
+
+  guesses = List.filled_by(test_capacity, address => map.guess(u32(address)))
+  map.compact()
+  expect_map_of(map, runs, max_error)
+  expect map.census().overlaps == 0
+  for address, guess in guesses { expect map.guess(u32(address)) == guess }
 }

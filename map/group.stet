@@ -18,9 +18,14 @@ const page_number_size = 4
 const line_size = 2 + page_number_size
 
 // `bytes` is never left with spare capacity, so that its size is the memory that it holds.
-pub type Group { bytes: List<u8>, point_count: u16 }
+pub type Group { bytes: List<u8>, point_count: u16, pages_since_flatten: u32 }
 
-pub fn Group.new() -> Group { Group { bytes: [], point_count: 0 } }
+// What a Group itself takes in a 64-bit build: a list's three words, and one for the counts.
+const group_header_size = 32
+
+pub fn Group.new() -> Group { Group { bytes: [], point_count: 0, pages_since_flatten: 0 } }
+
+pub fn Group.memory_size(self) -> Int { group_header_size + @bytes.size }
 
 // The page that the newest segment to cover this offset predicts for it.
 pub fn Group.guess(self, offset: u8) -> u32? {
@@ -49,6 +54,43 @@ pub fn Group.add(edit self, fitted: Line, members: [u8]) {
   pack_segment(fitted, covered, edit packed)
   @remove_points(covered)
   insert(edit @bytes, @segments_start(), packed)
+}
+
+// Counts the pages that were just added, and flattens the group once they come to `limit`.
+pub fn Group.flatten_if_due(edit self, added: Size, limit: u32) {
+  pages = @pages_since_flatten + added
+  if pages >= limit { @flatten() } else { @pages_since_flatten = u32(pages) }
+}
+
+// Cuts out of each segment what newer ones hide, and drops those with nothing left. Lines aren't
+// fitted again, since fitting a line to guesses would add a second error to the first.
+pub fn Group.flatten(edit self) {
+  var hidden = Offsets.of(@point_offsets()), kept = List<u8>(), new_points = List<(u8, u32)>()
+  var rest = @bytes[@segments_start()..]
+  while not rest.is_empty() {
+    decreases rest.size
+
+    segment = rest[..segment_size(rest)]
+    rest = rest[segment.size..]
+    covered = cover.unpack(segment[line_size..])
+    visible = covered.without(hidden)
+    hidden.add_all(covered)
+
+    fitted = unpack_line(segment)
+    if visible == covered {
+      kept.extend(segment)
+    } else if visible.count() > 1 {
+      pack_segment(fitted, visible, edit kept)
+    } else if visible.first() is some(offset) {
+      new_points.push((offset, u32(fitted.page_at(offset))))
+    }
+  }
+
+  @bytes.truncate(@segments_start())
+  for (offset, page) in new_points { @put_point(offset, page) }
+  @bytes.extend(kept)
+  @bytes.shrink_to_fit()
+  @pages_since_flatten = 0
 }
 
 // Visits each segment's line and cover, from the top layer down.
