@@ -1,0 +1,37 @@
+// Two runs lie side by side in the second block, and both have address 7.
+fn flash_with_two_runs(label_reach: u8) -> Flash {
+  var flash = Flash(2, 8, 2, label_reach)
+  flash.program(8, [1, 3, 4, 6, 7], (i, edit out) => out.extend([1, u8(i)]))
+  flash.program(13, [7, 9], (i, edit out) => out.extend([2, u8(i)]))
+  flash
+}
+
+test "a page reads back with its own address" {
+  var flash = flash_with_two_runs(each(0, 2, 255))
+  expect flash.read_page(14, (contents, label) => contents == [2, 1] and label.address == 9)
+  expect flash.reads == 1 and flash.writes == 7
+}
+
+test "a label lists its neighbors, as far as it reaches" {
+  var flash = flash_with_two_runs(1)
+  flash.read_page(10, (_, label) => {
+    expect label.find(3) == 9 and label.find(4) == 10 and label.find(6) == 11
+    expect label.find(1) is none and label.find(5) is none and label.find(7) is none
+    for page in 0..16 { expect label.lists_page(u32(page)) == (9 <= page <= 11) }
+  })
+}
+
+test "a label stops at the ends of its run" {
+  var flash = flash_with_two_runs(255)
+  expect flash.read_page(14, (_, label) => label.find(7)) == 13
+  expect flash.read_page(13, (_, label) => label.find(6)) is none
+  expect flash.read_page(12, (_, label) => label.find(9)) is none
+}
+
+test "an erased block is programmed from its start" {
+  var flash = flash_with_two_runs(2)
+  flash.erase(1)
+  flash.program(8, [5], (_, edit out) => out.extend([3, 0]))
+  expect flash.read_page(8, (contents, label) => contents == [3, 0] and label.find(3) is none)
+  expect flash.erases == 1
+}
