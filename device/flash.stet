@@ -16,7 +16,7 @@ pub type PageCount = Int where 1 <= it < 1 << 32
 
 pub type Flash {
   page_size: PageSize,
-  pages_per_block: PageCount,
+  pub readonly pages_per_block: PageCount,
   label_reach: u8,
   blocks: List<Block>,
   pub readonly reads: Int = 0,

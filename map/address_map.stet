@@ -7,7 +7,7 @@ import ./offsets { Offsets }
 
 const group_size = 256
 
-pub type AddressMap { max_error: u8, compact_after: u32?, groups: List<Group> }
+pub type AddressMap { pub readonly max_error: u8, compact_after: u32?, groups: List<Group> }
 
 // `overlaps` counts an address once for each segment that covers it from beneath a newer one.
 pub data Census { addresses: Int = 0, segments: Int = 0, overlaps: Int = 0, bytes: Int = 0 }
