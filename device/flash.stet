@@ -54,7 +54,7 @@ pub fn Flash.program(
     block.tags.push(Tag { address, before, after })
   }
 
-  block.contents.reserve_exact(@pages_per_block * @page_size - block.contents.size)
+  block.contents.reserve(addresses.size * @page_size)
   for i in 0..addresses.size { add_contents(i, edit block.contents) }
   if block.contents.size != block.tags.size * @page_size { panic("whole pages are programmed") }
   @writes += addresses.size
