@@ -10,10 +10,12 @@ import ./device/batch { WriteBuffer }
 import ./device/blocks
 import ./device/flash
 import ./map/address_map { AddressMap }
+import ./report
 import ./store { Store }
 
 pub type PageCount = flash.PageCount
 pub type PageSize = flash.PageSize
+pub type Report = report.Report
 
 // Page numbers are 32 bits wide, which is 16 TiB of flash in pages of 4 KiB.
 const max_flash_pages = 1 << 32
@@ -108,6 +110,44 @@ pub fn Drive.compact(edit self) { @store.compact() }
 
 // Every page that has been read from flash so far, including to reclaim blocks.
 pub fn Drive.flash_reads(self) -> Int { @store.flash.reads }
+
+// Measures the map as it stands, by walking all of it. To include buffered writes, flush first.
+pub fn Drive.report(self) -> Report {
+  census = @store.map.census()
+  Report {
+    max_error: @options.max_error,
+    map_bytes: census.bytes,
+    table_bytes: @options.capacity * 4,
+    label_bytes: @store.flash.label_size(),
+    mapped_addresses: census.addresses,
+    segments: census.segments,
+    overlaps: census.overlaps,
+    reads: @store.reads,
+    extra_reads: @store.extra_reads,
+    flash_writes: @store.flash.writes,
+    moved_pages: @store.moved_pages,
+    erases: @store.flash.erases,
+  }
+}
+
+// Runs a workload on a new drive for each error, and reports on each drive as it was left.
+pub fn compare_errors(
+  options: Options,
+  max_errors: [u8],
+  workload: fn(edit Drive) fails Problem,
+) -> List<Report> fails Problem {
+  var reports = List<Report>()
+  for max_error in max_errors {
+    var drive = Drive(Options { ..options, max_error })
+    workload(edit drive)
+    reports.push(drive.report())
+  }
+
+  reports
+}
+
+// Sets map size against extra reads, in a text table with a row for each report.
+pub fn format_reports(reports: [Report]) -> Text { report.format_table(reports) }
 
 fn Drive.checked_address(self, address: Int, page_size: Size) -> u32 fails Problem {
   if not (0 <= address < @options.capacity) { fail :out_of_range(address) }

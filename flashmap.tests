@@ -27,6 +27,61 @@ test "a drive whose pages can't all be numbered is refused" {
   expect Drive(Options { capacity: 1, pages_per_block: (1 << 31) + 1 }) fails :too_much_flash(_)
 }
 
+test "a report counts what a sequential fill and two overwrites did" {
+  var drive = Drive(Options { capacity: 1024, page_size: 1, spare_percent: 0, buffer_pages: 512 })
+  for n in 0..3 * 1024 { drive.write(n % 1024, "x") }
+  for address in 0..1024 { _ = drive.read(address) }
+
+  expect drive.report() == Report {
+    max_error: 4,
+    map_bytes: 4 * (32 + 9),
+    table_bytes: 4096,
+    label_bytes: 38,
+    mapped_addresses: 1024,
+    segments: 4,
+    overlaps: 0,
+    reads: 1024,
+    extra_reads: 0,
+    flash_writes: 3 * 1024,
+    moved_pages: 0,
+    erases: 12 - 5,  // Twelve blocks were filled, and the first five were unused.
+  }
+}
+
+test "a larger error trades extra reads for a smaller map" {
+  var second_reads = List<Int>()
+  reports = compare_errors(Options { capacity: 4096, page_size: 1 }, [0, 1, 8], (edit drive) => {
+    var rng = random.new(1), count = 0
+    for address in 0..4096 {
+      if rng.chance(0.5) { drive.write(address, "x") }
+    }
+
+    drive.flush()
+
+    for address in 0..4096 {
+      reads_before = drive.flash_reads()
+      _ = drive.read(address)
+      if drive.flash_reads() == reads_before + 2 { count += 1 }
+    }
+
+    second_reads.push(count)
+  })
+
+  expect reports.map(row => row.extra_reads) == second_reads
+  expect second_reads[0] == 0 and 0 < second_reads[1] < second_reads[2]
+  expect reports[0].map_bytes > reports[1].map_bytes > reports[2].map_bytes
+}
+
+test "reports are set out as a table" {
+  unread = Drive(Options { capacity: 25_600 }).report()
+  busy = Report { ..unread, segments: 1200, map_bytes: 20_000, reads: 8, extra_reads: 3 }
+  expect format_reports([unread, busy]).lines() == [
+    "error  segments  map bytes  smaller  extra reads  label bytes",
+    "    4         0      3,200    32.0x            -           38",
+    "    4     1,200     20,000     5.1x        37.5%           38",
+  ]
+}
+
 type Address = Int where 0 <= it < 700
 type Count = Int where 1 <= it <= 300
 type Spacing = Int where 1 <= it <= 70
@@ -57,8 +112,14 @@ fn Checked.apply(edit self, step: Step, edit rng: random.Rng) {
     :write_uneven(start, count, spacing) => {
       for _ in 0..count { @write(start + rng.below(count * spacing)) }
     }
-    :flush => @drive.flush()
-    :compact => @drive.compact()
+    :flush => {
+      @drive.flush()
+      expect @drive.report().mapped_addresses == @model.size
+    }
+    :compact => {
+      @drive.compact()
+      expect @drive.report().overlaps == 0
+    }
   }
 }
 

@@ -1,0 +1,54 @@
+// What a choice of error saves in RAM, and what it costs in flash reads.
+
+import unicode
+
+pub data Report {
+  max_error: u8,
+  // The map's segments and the index of its groups, without the allocator's own overhead.
+  map_bytes: Int,
+  // What a plain table would take, at four bytes for each of the drive's addresses.
+  table_bytes: Int,
+  // The room that a label needs beside each flash page.
+  label_bytes: Int,
+  // Addresses that have reached flash.
+  mapped_addresses: Int,
+  segments: Int,
+  // Counts an address once for each segment that covers it from beneath a newer one.
+  overlaps: Int,
+  // Reads that went to flash, so not those of buffered or unwritten addresses.
+  reads: Int,
+  // How many of those took a second flash read.
+  extra_reads: Int,
+  // Pages programmed, including the moved ones.
+  flash_writes: Int,
+  // Live pages that were moved so that their blocks could be erased.
+  moved_pages: Int,
+  erases: Int,
+}
+
+// How many times smaller the map is than a plain table. It's below 1 if the map is larger.
+pub fn Report.shrink_factor(self) -> F64 { F64(@table_bytes) / F64(@map_bytes) }
+
+// The share of reads that took a second flash read, from 0 to 1. It's none before any read.
+pub fn Report.extra_read_rate(self) -> F64? {
+  if @reads == 0 { none } else { F64(@extra_reads) / F64(@reads) }
+}
+
+pub fn format_table(reports: [Report]) -> Text {
+  headings: List<Text> = ["error", "segments", "map bytes", "smaller", "extra reads", "label bytes"]
+  unicode.format_table(
+    [headings] + reports.map(cells),
+    List.filled(headings.size, unicode.Align.right),
+  )
+}
+
+fn cells(report: Report) -> List<Text> {
+  [
+    "{report.max_error}",
+    report.segments.with_commas(),
+    report.map_bytes.with_commas(),
+    "{report.shrink_factor().to_fixed(1)}x",
+    report.extra_read_rate().map(rate => "{(rate * 100.0).to_fixed(1)}%") else "-",
+    report.label_bytes.with_commas(),
+  ]
+}
