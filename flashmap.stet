@@ -131,11 +131,11 @@ pub fn Drive.report(self) -> Report {
 }
 
 // Runs a workload on a new drive for each error, and reports on each drive as it was left.
-pub fn compare_errors(
+pub fn compare_errors<E>(
   options: Options,
   max_errors: [u8],
-  workload: fn(edit Drive) fails Problem,
-) -> List<Report> fails Problem {
+  workload: fn(edit Drive) fails E,
+) -> List<Report> fails Problem | E {
   var reports = List<Report>()
   for max_error in max_errors {
     var drive = Drive(Options { ..options, max_error })

@@ -72,6 +72,16 @@ test "a larger error trades extra reads for a smaller map" {
   expect reports[0].map_bytes > reports[1].map_bytes > reports[2].map_bytes
 }
 
+data BadTrace {}
+
+test "a workload's own failure ends a comparison" {
+  expect compare_errors(
+    Options { capacity: 1 },
+    [0],
+    (edit _) => fail BadTrace {},
+  ) fails BadTrace {}
+}
+
 test "reports are set out as a table" {
   unread = Drive(Options { capacity: 25_600 }).report()
   busy = Report { ..unread, segments: 1200, map_bytes: 20_000, reads: 8, extra_reads: 3 }
