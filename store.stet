@@ -94,6 +94,8 @@ fn Store.place(edit self, run: [u32]) -> u32 {
 // Moves a block's live pages to the block that was just opened, as one sorted run, and erases it.
 // Segments may still point into it, but only for addresses that newer segments hide.
 fn Store.reclaim(edit self, victim: Victim) {
+  if victim.live_pages >= @flash.pages_per_block { panic("there are more pages than addresses") }
+
   var page = victim.block * @flash.pages_per_block
   while @moving.count() < victim.live_pages {
     @flash.read_page(u32(page), (contents, label) => {

@@ -1,8 +1,10 @@
+import ./device/batch { WriteBuffer }
+
 // Each page holds its address and a version.
 fn Store.write_version(edit self, addresses: [u8], version: u8) {
-  var pages = Batch(2)
-  for address in addresses { pages.push(address, [address, version]) }
-  @write(edit pages)
+  var buffer = WriteBuffer(2)
+  for address in addresses { buffer.put(address, [address, version]) }
+  buffer.drain((edit pages) => @write(edit pages))
 }
 
 fn Store.version_of(edit self, address: u8) -> u8? {

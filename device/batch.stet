@@ -46,6 +46,8 @@ pub fn WriteBuffer.count(self) -> Size { @batch.count() }
 pub fn WriteBuffer.get(self, address: u32) -> [u8]? { @batch.page(try @positions.get(address)) }
 
 pub fn WriteBuffer.put(edit self, address: u32, page: [u8]) {
+  require page.size == @batch.page_size
+
   position = @positions.get_or_insert(address, u32(@batch.count()))
   if position == @batch.count() {
     @batch.push(address, page)

@@ -44,6 +44,8 @@ pub fn pack(set: Offsets, edit out: List<u8>) {
 }
 
 pub fn unpack(packed: [u8]) -> Offsets {
+  require starts_with_cover(packed)
+
   (first, last) = (packed[0], packed[1])
   match form(packed) {
     :stride => every_nth(first, last, number(packed))
@@ -55,7 +57,7 @@ pub fn unpack(packed: [u8]) -> Offsets {
     }
     :gaps => {
       var set = Offsets.range(first, last)
-      for gap in payload(packed).chunks(2) { set = set.without(Offsets.range(gap[0], gap[1] - 1)) }
+      for edge in payload(packed) { set.toggle_all(Offsets.range(edge, last)) }
       set
     }
     :bitmap => {
@@ -67,7 +69,9 @@ pub fn unpack(packed: [u8]) -> Offsets {
 }
 
 // Tests one offset without unpacking the rest.
-pub fn has(packed: [u8], offset: u8) -> Bool {
+pub inline fn has(packed: [u8], offset: u8) -> Bool {
+  require starts_with_cover(packed)
+
   (first, last) = (packed[0], packed[1])
   if offset < first or offset > last { return false }
 
@@ -81,7 +85,20 @@ pub fn has(packed: [u8], offset: u8) -> Bool {
 
 // How many bytes the cover takes.
 pub fn size(packed: [u8]) -> Size {
+  require packed.size >= header_size
+
   header_size + if form(packed) is :stride { 0 } else { Int(number(packed)) }
+}
+
+inline fn starts_with_cover(packed: [u8]) -> Bool {
+  if packed.size < header_size or packed.size < size(packed) { return false }
+
+  (first, last) = (packed[0], packed[1])
+  first <= last and match form(packed) {
+    :stride => number(packed) > 0
+    :members | :gaps => true
+    :bitmap => number(packed) == last / 8 - first / 8 + 1
+  }
 }
 
 fn header(first: u8, last: u8, kind: Form, low_bits: Int) -> [u8; header_size] {

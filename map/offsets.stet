@@ -32,6 +32,10 @@ pub fn Offsets.add_all(edit self, other: Offsets) {
   for i in 0..4 { @words[i] |= other.words[i] }
 }
 
+pub fn Offsets.toggle_all(edit self, other: Offsets) {
+  for i in 0..4 { @words[i] ^= other.words[i] }
+}
+
 pub fn Offsets.without(self, other: Offsets) -> Offsets {
   var rest = Offsets()
   for i in 0..4 { rest.words[i] = @words[i] & ~other.words[i] }
