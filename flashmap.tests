@@ -27,6 +27,12 @@ test "a drive whose pages can't all be numbered is refused" {
   expect Drive(Options { capacity: 1, pages_per_block: (1 << 31) + 1 }) fails :too_much_flash(_)
 }
 
+expect "{Problem.out_of_range(-1)}" == "the drive has no address -1"
+expect "{Problem.wrong_page_size(5)}" == "5 bytes isn't the drive's page size"
+
+expect "{Problem.too_much_flash(1 << 33)}"
+  == "the drive needs 8589934592 flash pages, and the limit is 2^32"
+
 test "a report counts what a sequential fill and two overwrites did" {
   var drive = Drive(Options { capacity: 1024, page_size: 1, spare_percent: 0, buffer_pages: 512 })
   for n in 0..3 * 1024 { drive.write(n % 1024, "x") }
