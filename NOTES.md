@@ -13,3 +13,11 @@
 5. After a compaction, no segment lies over another.
 6. A page that I write to an address of the drive is never refused for lack of room.
 7. The report counts the map's bytes and the extra reads truthfully.
+
+## Other rules
+- A read of a buffered or unwritten address takes no flash read. With an error of 0, no read takes two.
+- A segment never crosses a flash block, a flush or a group of 256 addresses.
+- A compaction doesn't flush, touch the flash or change any guess. It can make the map larger, since a segment with holes cut in it takes more bytes than a whole one.
+- A lone page's entry is replaced as soon as its address is flushed again, without waiting for a compaction.
+- The flash has the capacity plus `spare_percent`, rounded down to whole blocks, and two blocks more. The block with the fewest live pages is reclaimed first, and wear isn't leveled.
+- The reported map size leaves out the write buffer, the counts of live pages and the allocator's overhead. That overhead was about 40% for scattered writes.

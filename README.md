@@ -1,2 +1,84 @@
 # flashmap
-A flash drive's address map, kept as line segments in place of one entry for each page. SPEC.md describes it.
+A Stet package that simulates a flash drive whose address map is a set of line segments, in place of one entry for each page. It reports what that saves in RAM, and what it costs in extra reads.
+
+Buffered writes are sorted and placed on consecutive pages, and lines are fitted that predict each one's page to within an error that you choose. Newer segments lie over older ones until a compaction flattens them. When a prediction misses, the label beside the page that it hit lists that page's neighbors, so a second read finds the right one.
+
+## Using it
+Add it to your project with `stet add PATH/TO/THIS/FOLDER local/flashmap`.
+
+```stet
+import local/flashmap { Drive, Options }
+
+fn main() {
+  var drive = Drive(Options { capacity: 1024, page_size: 3, max_error: 4 })
+  for address in 0..500 { drive.write(address * 2, "old") }
+  drive.flush()
+  drive.write(10, "new")
+  drive.flush()
+
+  for address in [10, 11, 12] {
+    Console.print("{address}: {drive.read(address)?.utf8_lossy() else "never written"}")
+  }
+
+  Console.print(flashmap.format_reports([drive.report()]))
+}
+```
+```text
+10: new
+11: never written
+12: old
+error  segments  map bytes  smaller  extra reads  label bytes
+    4         5        169    24.2x         0.0%           38
+```
+"Smaller" compares the map with a table of four bytes for each of the drive's addresses, and "label bytes" is the room that a label needs beside each flash page.
+
+| Call | What it does |
+|-|-|
+| `Drive(options)` | Makes an empty drive. flashmap.stet describes the options, of which only `capacity` is required. |
+| `drive.write(address, page)` | Buffers one page, and flushes if the buffer is full. |
+| `drive.read(address)` | Returns the newest page, or none if the address was never written. |
+| `drive.read_into(address, edit page)` | The same, into your own buffer. |
+| `drive.flush()` | Sorts the buffered writes, and puts them on flash. |
+| `drive.compact()` | Flattens the whole map. Parts of it are also flattened as they're written, unless `compact_after` is none. |
+| `drive.report()` | Gives the map's size, the extra reads and the other counts in report.stet. |
+| `drive.flash_reads()` | Counts every flash read so far. |
+| `compare_errors(options, errors, workload)` | Runs your workload on a new drive for each error, and returns the reports. |
+| `format_reports(reports)` | Sets reports out as a table. |
+
+A call fails, and changes nothing, if its address isn't on the drive or its page is the wrong size. The flash can have up to 2^32 pages. Blocks are reclaimed as needed, so a drive never fills up.
+
+## What to expect
+demo/main.stet compares errors on four write patterns. Build it with `stet build demo/main.stet -o tmp/demo`. This is its table for a drive that's written in order, with a third of its addresses skipped at random:
+
+```text
+error  segments  map bytes  smaller  extra reads  label bytes
+    0     6,713     78,844     3.3x         0.0%            6
+    1     1,837     33,821     7.8x        51.4%           14
+    4       553     21,531    12.2x        76.9%           38
+   16       424     20,320    12.9x        80.7%          134
+```
+
+Each group of 256 addresses takes 32 bytes, plus 9 to 41 for a segment, or 5 for a lone page. So writes that are too scattered to share a group within one buffer give a map that's a little larger than a plain table.
+
+bench/main.stet writes twice a drive's capacity, and then reads at random. These are its results on one core, for 2^25 addresses (128 GiB at 4 KiB each, simulated with 8-byte pages) and an error of 4. The times include the simulated flash and the benchmark's own checks.
+
+| Writes | Map | Smaller | A write | A read |
+|-|-:|-:|-:|-:|
+| In order | 5.4 MB | 25.0x | 30 ns | 170 ns |
+| Extents of 32 pages at random | 22.6 MB | 5.9x | 108 ns | 441 ns |
+| Single pages at random | 149.4 MB | 0.9x | 427 ns | 465 ns |
+
+## What's proved
+- A read takes at most two flash reads, and none if it finds nothing. Each second read is counted as an extra one.
+- A fitted line is within the chosen error for every address that it was fitted to, and never points outside the pages that were written along with it.
+- A read or a write is refused only for a bad address or page size, and a refused write changes nothing.
+
+These hold for calls that return. That no call panics is only tested.
+
+**Checked on every read:** a flash page is returned only if its own label has the address that was asked for. If the labels don't lead to one, the read panics.
+
+**Only tested,** against plain tables, on generated workloads and drive shapes:
+- A read returns the newest version, and an unwritten address reads as none.
+- Segments keep to the error once they're packed, layered and compacted, and none overlap after a compaction.
+- Reclaiming blocks loses nothing, and always finds room.
+- The figures in a report.
