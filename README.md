@@ -69,9 +69,9 @@ bench/main.stet writes twice a drive's capacity, and then reads at random. These
 | Single pages at random | 149.4 MB | 0.9x | 427 ns | 465 ns |
 
 ## What's proved
-- A read takes at most two flash reads, and none if it finds nothing. Each second read is counted as an extra one.
+- A read takes at most two flash reads, and none if it finds nothing.
 - A fitted line is within the chosen error for every address that it was fitted to, and never points outside the pages that were written along with it.
-- A read or a write is refused only for a bad address or page size, and a refused write changes nothing.
+- A read or a write is refused only for a bad address or page size, and a refused call changes nothing.
 
 These hold for calls that return. That no call panics is only tested.
 

@@ -79,6 +79,8 @@ pub fn Drive.write(edit self, address: Int, page: [u8]) fails Problem {
 pub fn Drive.read(edit self, address: Int) -> List<u8>? fails Problem {
   claim succeeds == (0 <= address < @options.capacity)
   claim @flash_reads() <= (old self).flash_reads() + 2
+  claim if fails or result is none { @flash_reads() == (old self).flash_reads() }
+  claim if fails { identical(self, old self) }
 
   var page = List.filled(@options.page_size, u8(0))
   if @read_into(address, edit page) { page } else { none }
@@ -92,6 +94,8 @@ pub fn Drive.read_into(edit self, address: Int, edit page: [u8]) -> Bool fails P
   claim if fails or not result {
     page == old page and @flash_reads() == (old self).flash_reads()
   }
+
+  claim if fails { identical(self, old self) }
 
   checked = @checked_address(address, page.size)
   if @buffer.get(checked) is some(buffered) {
