@@ -1,5 +1,10 @@
 import random
 
+fn Drive.write_and_flush(edit self, addresses: [Int]) {
+  for address in addresses { @write(address, "x") }
+  @flush()
+}
+
 test "a read sees the newest write, in the buffer or on flash" {
   var drive = Drive(Options { capacity: 100, page_size: 3 })
   drive.write(5, "one")
@@ -52,6 +57,73 @@ test "a report counts what a sequential fill and two overwrites did" {
     moved_pages: 0,
     erases: 12 - 5,  // Twelve blocks were filled, and the first five were unused.
   }
+}
+
+test "a report counts the overlaps and the moved pages" {
+  options = Options { capacity: 7, page_size: 1, pages_per_block: 8, spare_percent: 0 }
+  var drive = Drive(options)
+  drive.write_and_flush([0, 1, 2, 3])
+  drive.write_and_flush([1, 2])
+  drive.write_and_flush([2, 4])
+  expect drive.report() is Report { overlaps: 3, moved_pages: 0, flash_writes: 8, erases: 0, .. }
+
+  // The only block outside the reserve is full, so its five live pages have to move.
+  drive.write_and_flush([6])
+  expect drive.report() is Report { overlaps: 8, moved_pages: 5, flash_writes: 14, erases: 1, .. }
+}
+
+test "a drive compacts a group after the number of pages in its options" {
+  (compact_after, expected) = each<(u32?, List<Int>)>(
+    (0, [0, 0, 0, 0, 0, 0]),
+    (5, [0, 2, 0, 2, 4, 0]),
+    (6, [0, 2, 0, 2, 4, 0]),
+    (7, [0, 2, 4, 0, 2, 4]),
+    (none, [0, 2, 4, 6, 8, 10]),
+  )
+
+  var drive = Drive(Options { capacity: 100, page_size: 1, compact_after })
+  for overlaps in expected {
+    drive.write_and_flush([0, 1])
+    expect drive.report().overlaps == overlaps
+  }
+}
+
+test "a drive flushes when its buffer holds the number of addresses in its options" {
+  var drive = Drive(Options { capacity: 100, page_size: 1, buffer_pages: 3 })
+  for address in [7, 8, 7, 8] { drive.write(address, "x") }
+  expect drive.report().flash_writes == 0
+  drive.write(9, "x")
+  expect drive.report().flash_writes == 3
+}
+
+test "a compaction leaves the buffer and the flash alone" {
+  var drive = Drive(Options { capacity: 100, page_size: 1 })
+  drive.write_and_flush([0, 1])
+  drive.write_and_flush([0, 1])
+  drive.write(5, "y")
+  before = drive.report()
+  drive.compact()
+
+  expect drive.report() == Report { ..before, segments: 1, overlaps: 0, map_bytes: 32 + 9 }
+  expect drive.read(5)?.utf8_lossy() == "y" and drive.flash_reads() == 0
+}
+
+test "a drive's guesses use all of the error in its options, and no more" {
+  max_error: u8 = each(0, 1, 2, 4, 16, 32)
+  var drive = Drive(Options { capacity: 256, page_size: 1, max_error })
+
+  // No line fits a sparse stretch and then a dense one. A new drive puts address i on page i.
+  addresses = List.filled_by(128, i => if i < 32 { i * 5 } else { 128 + i })
+  drive.write_and_flush(addresses)
+
+  var worst_miss = 0
+  for page, address in addresses {
+    guess = drive.store.map.guess(u32(address)) else panic("it was flushed")
+    worst_miss = max(worst_miss, (guess - page).abs())
+  }
+
+  expect worst_miss == max_error
+  expect drive.report().label_bytes == 8 * Int(max_error) + 6
 }
 
 test "a larger error trades extra reads for a smaller map" {
@@ -112,13 +184,26 @@ type Step =
 type Steps = List<Step> where it.size <= 24
 
 // A drive, and a plain table of what it should hold. Each write's page is a new serial number.
-type Checked { drive: Drive, model: Map<Int, u32> = Map(), serial: u32 = 0 }
+type Checked {
+  drive: Drive,
+  model: Map<Int, u32> = Map(),
+  serial: u32 = 0,
+  buffered: Set<Int> = Set(),
+  flushed_pages: Int = 0,
+}
+
+fn Checked.note_flush(edit self) {
+  @flushed_pages += @buffered.size
+  @buffered.clear()
+}
 
 fn Checked.write(edit self, address: Int) {
   wrapped = address % @drive.options.capacity
   @serial += 1
   @drive.write(wrapped, @serial.le_bytes())
   @model[wrapped] = @serial
+  @buffered.add(wrapped)
+  if @buffered.size == @drive.options.buffer_pages { @note_flush() }
 }
 
 fn Checked.apply(edit self, step: Step, edit rng: random.Rng) {
@@ -130,6 +215,7 @@ fn Checked.apply(edit self, step: Step, edit rng: random.Rng) {
     }
     :flush => {
       @drive.flush()
+      @note_flush()
       expect @drive.report().mapped_addresses == @model.size
     }
     :compact => {
@@ -137,6 +223,10 @@ fn Checked.apply(edit self, step: Step, edit rng: random.Rng) {
       expect @drive.report().overlaps == 0
     }
   }
+
+  // Every page that was programmed was either flushed or moved.
+  report = @drive.report()
+  expect report.moved_pages == report.flash_writes - @flushed_pages
 }
 
 fn Checked.expect_every_read(edit self) {
@@ -186,6 +276,8 @@ test "a full drive with no spare flash can be overwritten again and again" {
     checked.apply(:write_uneven(rng.below(320), 100, 2), edit rng)
     checked.expect_every_read()
   }
+
+  expect checked.drive.report().moved_pages > 0
 }
 
 test "a block that's far larger than memory only takes what's written to it" {
