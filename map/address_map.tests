@@ -76,9 +76,13 @@ fn expect_near(guess: Int, address: u32, runs: [List<u32>], max_error: u8) {
 // Checks every segment, hidden or not, and the guess for every address.
 fn expect_map_of(map: AddressMap, runs: [List<u32>], max_error: u8) {
   for index, each_group in map.groups {
-    each_group.each_segment((fitted, covered) => covered.each(offset => {
-      expect_near(fitted.page_at(offset), u32(index * 256 + offset), runs, max_error)
-    }))
+    each_group.each_segment((fitted, covered) => {
+      var members = List<u8>()
+      covered.append_to(edit members)
+      for offset in members {
+        expect_near(fitted.page_at(offset), u32(index * 256 + offset), runs, max_error)
+      }
+    })
   }
 
   var newest_run = Map<u32, Int>()

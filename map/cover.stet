@@ -26,9 +26,9 @@ pub fn pack(set: Offsets, edit out: List<u8>) {
     return
   }
 
-  edges = set.edges()
-  members_size = set.count() - 2
-  gaps_size = (edges.count() - 1) / 2 * 2  // A run that reaches offset 255 has no closing edge.
+  inner = set.without(Offsets.of([first, last]))
+  edges = set.edges().within(first, last).without(Offsets.of([first]))
+  (members_size, gaps_size) = (inner.count(), edges.count())
   bitmap_size = Int(last / 8) - first / 8 + 1
 
   if bitmap_size <= min(members_size, gaps_size) {
@@ -36,10 +36,10 @@ pub fn pack(set: Offsets, edit out: List<u8>) {
     out.extend(set.bitmap()[first / 8..last / 8 + 1])
   } else if members_size <= gaps_size {
     out.extend(header(first, last, :members, members_size))
-    set.each(member => if first < member < last { out.push(member) })
+    inner.append_to(edit out)
   } else {
     out.extend(header(first, last, :gaps, gaps_size))
-    edges.each(edge => if first < edge <= last { out.push(edge) })
+    edges.append_to(edit out)
   }
 }
 
