@@ -6,6 +6,8 @@
 // The number is the payload's size, except in a stride, which has no payload. Each function that
 // reads a cover takes bytes that begin with one, and ignores whatever follows it.
 
+part proofs/cover
+
 import ./offsets { Offsets }
 
 // - stride: every nth offset, where n is the number.
@@ -17,12 +19,60 @@ type Form = stride | members | gaps | bitmap
 const header_size = 3
 const max_number = 63
 
+// The size that a header gives for its cover.
+pub spec fn stated_size(packed: [u8]) -> Int {
+  require packed.size >= header_size
+  claim header_size <= result <= header_size + max_number
+
+  header_size + if packed[2] / 64 == 0 { 0 } else { packed[2] % 64 }
+}
+
+// These bytes are one whole cover, with nothing after it.
+pub spec fn is_cover(packed: [u8]) -> Bool {
+  packed.size >= header_size
+    and packed.size == stated_size(packed)
+    and packed[0] <= packed[1]
+    and packed[2] != 0
+    and (packed[2] / 64 != 3 or packed[2] % 64 == packed[1] / 8 - packed[0] / 8 + 1)
+}
+
+// What a cover means. The arms are the cases of Form, in order.
+pub spec fn covers(packed: [u8], offset: u8) -> Bool {
+  opaque
+
+  if not is_cover(packed) { return false }
+  (first, last, rest) = (packed[0], packed[1], packed[header_size..])
+  first <= offset <= last and match packed[2] / 64 {
+    0 => (offset - first) % packed[2] == 0
+    1 => offset == first or offset == last or rest.has(offset)
+    2 => edges_up_to(rest, offset) % 2 == 0
+    else => has_bit(rest[offset / 8 - first / 8], offset % 8)
+  }
+}
+
+spec fn edges_up_to(edges: [u8], offset: u8) -> Int { edges.count(edge => edge <= offset) }
+
+// The cover that these bytes begin with.
+spec fn leading(packed: [u8]) -> [u8] {
+  if packed.size >= header_size and packed.size >= stated_size(packed) {
+    packed[..stated_size(packed)]
+  } else {
+    []
+  }
+}
+
 // Appends a set that isn't empty, in whichever form is shortest.
 pub fn pack(set: Offsets, edit out: List<u8>) {
+  require set.first() is not none
+  claim (old out).is_prefix_of(out) and is_cover(out[old out.size..])
+  claim every offset: u8 { covers(out[old out.size..], offset) == set.has(offset) }
+
+  spec start = out.size
   first = set.first() else panic("a segment covers something")
   last = set.last() else panic("a segment covers something")
   if stride_of(set, first, last) is some(stride) and stride <= max_number {
     out.extend(header(first, last, :stride, stride))
+    proof stride_reads_back(set, out[start..])
     return
   }
 
@@ -34,36 +84,49 @@ pub fn pack(set: Offsets, edit out: List<u8>) {
   if bitmap_size <= min(members_size, gaps_size) {
     out.extend(header(first, last, :bitmap, bitmap_size))
     out.extend(set.bitmap()[first / 8..last / 8 + 1])
+    proof bitmap_reads_back(set, out[start..])
   } else if members_size <= gaps_size {
     out.extend(header(first, last, :members, members_size))
     inner.append_to(edit out)
+    proof members_read_back(set, inner, out[start..])
   } else {
     out.extend(header(first, last, :gaps, gaps_size))
     edges.append_to(edit out)
+    proof gaps_read_back(set, edges, out[start..])
   }
 }
 
 pub fn unpack(packed: [u8]) -> Offsets {
   require starts_with_cover(packed)
+  claim every offset: u8 { result.has(offset) == covers(leading(packed), offset) }
 
   (first, last) = (packed[0], packed[1])
   match form(packed) {
     :stride => every_nth(first, last, number(packed))
     :members => {
-      var set = Offsets.of(payload(packed))
+      var set = Offsets.of(payload(packed)).within(first, last)
       set.add(first)
       set.add(last)
       set
     }
     :gaps => {
       var set = Offsets.range(first, last)
-      for edge in payload(packed) { set.toggle_all(Offsets.range(edge, last)) }
+      edges = payload(packed)
+      for done, edge in edges {
+        invariant every offset: u8 {
+          set.has(offset)
+            == (first <= offset <= last and edges_up_to(edges[..done], offset) % 2 == 0)
+        }
+
+        set.toggle_all(Offsets.range(max(edge, first), last))
+      }
+
       set
     }
     :bitmap => {
       var bitmap = [u8(0); 32]
       bitmap[first / 8..last / 8 + 1].copy_from(payload(packed))
-      Offsets.from_bitmap(bitmap)
+      Offsets.from_bitmap(bitmap).within(first, last)
     }
   }
 }
@@ -71,6 +134,7 @@ pub fn unpack(packed: [u8]) -> Offsets {
 // Tests one offset without unpacking the rest.
 pub inline fn has(packed: [u8], offset: u8) -> Bool {
   require starts_with_cover(packed)
+  claim result == covers(leading(packed), offset)
 
   (first, last) = (packed[0], packed[1])
   if offset < first or offset > last { return false }
@@ -86,11 +150,14 @@ pub inline fn has(packed: [u8], offset: u8) -> Bool {
 // How many bytes the cover takes.
 pub fn size(packed: [u8]) -> Size {
   require packed.size >= header_size
+  claim result == stated_size(packed)
 
   header_size + if form(packed) is :stride { 0 } else { Int(number(packed)) }
 }
 
 inline fn starts_with_cover(packed: [u8]) -> Bool {
+  claim result == is_cover(leading(packed))
+
   if packed.size < header_size or packed.size < size(packed) { return false }
 
   (first, last) = (packed[0], packed[1])
@@ -115,9 +182,15 @@ fn payload(packed: [u8]) -> [u8] { packed[header_size..size(packed)] }
 
 // The distance between members, if they're evenly spaced.
 fn stride_of(set: Offsets, first: u8, last: u8) -> u8? {
+  proved require spans(set, first, last)
+  claim if result is some(stride) {
+    stride > 0 and every offset: u8 { set.has(offset) == is_on_stride(offset, first, last, stride) }
+  }
+
   if first == last { return 1 }
 
   span = last - first
+  proof count_is_within_span(set, first, last, 256)
   steps = u8(set.count() - 1)
   if span % steps == 0 and set == every_nth(first, last, span / steps) {
     span / steps
@@ -128,10 +201,22 @@ fn stride_of(set: Offsets, first: u8, last: u8) -> u8? {
 
 fn every_nth(first: u8, last: u8, stride: u8) -> Offsets {
   require first <= last and stride > 0
+  claim every offset: u8 {
+    result.has(offset) == is_on_stride(offset, first, last, stride)
+  }
 
   if stride == 1 { return Offsets.range(first, last) }
 
   var set = Offsets()
-  for step in 0..=(last - first) / stride { set.add(first + step * stride) }
+  for step in 0..Int(last - first) / stride + 1 {
+    invariant every offset: u8 {
+      set.has(offset)
+        == (is_on_stride(offset, first, last, stride) and offset < first + step * stride)
+    }
+
+    proof next_on_stride(first, last, stride, step)
+    set.add(u8(first + step * stride))
+  }
+
   set
 }
