@@ -53,7 +53,7 @@ pub spec fn covers(packed: [u8], offset: u8) -> Bool {
 spec fn edges_up_to(edges: [u8], offset: u8) -> Int { edges.count(edge => edge <= offset) }
 
 // The cover that these bytes begin with.
-spec fn leading(packed: [u8]) -> [u8] {
+pub spec fn leading(packed: [u8]) -> [u8] {
   if packed.size >= header_size and packed.size >= stated_size(packed) {
     packed[..stated_size(packed)]
   } else {
@@ -63,7 +63,7 @@ spec fn leading(packed: [u8]) -> [u8] {
 
 // Appends a set that isn't empty, in whichever form is shortest.
 pub fn pack(set: Offsets, edit out: List<u8>) {
-  require set.first() is not none
+  proved require set.first() is not none
   claim (old out).is_prefix_of(out) and is_cover(out[old out.size..])
   claim every offset: u8 { covers(out[old out.size..], offset) == set.has(offset) }
 

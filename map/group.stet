@@ -10,31 +10,67 @@
 //
 //     origin | slope - 1 | base page (4 bytes) | cover (3 to 35 bytes)
 
+part proofs/group
+
 import ./cover
 import ./line { Line }
 import ./offsets { Offsets }
 
 const page_number_size = 4
+const point_size = page_number_size + 1
 const line_size = 2 + page_number_size
 
 // `bytes` is never left with spare capacity, so that its size is the memory that it holds.
 pub type Group { bytes: List<u8>, point_count: u16, pages_since_flatten: u32 }
+  claim @bytes.size >= @point_count * point_size
+  claim are_segments(segment_bytes(@bytes, @point_count))
+  claim has_no_repeats(offset_bytes(@bytes, @point_count))
+
+// The page that each segment which covers this offset predicts for it, from the top layer down.
+pub spec fn Group.predictions(self, offset: u8) -> [Int] {
+  @point_prediction(offset) + @lower_predictions(offset)
+}
+
+spec fn Group.point_prediction(self, offset: u8) -> [Int] { point_in(@bytes, @point_count, offset) }
+
+// Those of the segments that aren't points.
+pub spec fn Group.lower_predictions(self, offset: u8) -> [Int] {
+  predictions_in(segment_bytes(@bytes, @point_count), offset)
+}
+
+// What's left of an offset's predictions when the hidden ones are dropped.
+pub spec fn top(predictions: [Int]) -> [Int] {
+  if predictions.size == 0 { [] } else { [predictions[0]] }
+}
+
+// The line predicts a page number that fits in 32 bits.
+pub spec fn is_in_range(fitted: Line, offset: u8) -> Bool {
+  0 <= fitted.page_at(offset) <= u32.max_value()
+}
 
 // What a Group itself takes in a 64-bit build: a list's three words, and one for the counts.
 const group_header_size = 32
 
-pub fn Group.new() -> Group { Group { bytes: [], point_count: 0, pages_since_flatten: 0 } }
+pub fn Group.new() -> Group {
+  claim every offset: u8 { result.predictions(offset) == [] }
+
+  Group { bytes: [], point_count: 0, pages_since_flatten: 0 }
+}
 
 pub fn Group.memory_size(self) -> Int { group_header_size + @bytes.size }
 
 // The page that the newest segment to cover this offset predicts for it.
 pub fn Group.guess(self, offset: u8) -> u32? {
+  claim top(@predictions(offset)) == if result is some(page) { [Int(page)] } else { [] }
+
   if @find_point(offset) is some(point) { return @bytes.load_le32(@page_position(point)) }
 
   var rest = @bytes[@segments_start()..]
   while not rest.is_empty() {
+    invariant are_segments(rest) and predictions_in(rest, offset) == @predictions(offset)
     decreases rest.size
 
+    proof first_segment(rest)
     if cover.has(rest[line_size..], offset) { return u32(unpack_line(rest).page_at(offset)) }
     rest = rest[segment_size(rest)..]
   }
@@ -44,6 +80,17 @@ pub fn Group.guess(self, offset: u8) -> u32? {
 
 // Lays a segment over all of the others.
 pub fn Group.add(edit self, fitted: Line, members: [u8]) {
+  require not members.is_empty()
+  proved require every offset in members { is_in_range(fitted, offset) }
+  claim every offset: u8 {
+    @predictions(offset)
+      == if members.has(offset) {
+        [fitted.page_at(offset)] + (old self).lower_predictions(offset)
+      } else {
+        (old self).predictions(offset)
+      }
+  }
+
   if members is [offset] {
     @put_point(offset, u32(fitted.page_at(offset)))
     return
@@ -53,11 +100,20 @@ pub fn Group.add(edit self, fitted: Line, members: [u8]) {
   var packed = List<u8>()
   pack_segment(fitted, covered, edit packed)
   @remove_points(covered)
+  spec before = @bytes
   insert(edit @bytes, @segments_start(), packed)
+  proof segments_join(packed, segment_bytes(before, @point_count))
+  prove segment_bytes(@bytes, @point_count) == packed + segment_bytes(before, @point_count)
+  proof points_ignore_segments(before, @bytes, @point_count)
 }
 
 // Counts the pages that were just added, and flattens the group once they come to `limit`.
 pub fn Group.flatten_if_due(edit self, added: Size, limit: u32) {
+  claim every offset: u8 {
+    @predictions(offset) == (old self).predictions(offset)
+      or @predictions(offset) == top((old self).predictions(offset))
+  }
+
   pages = @pages_since_flatten + added
   if pages >= limit { @flatten() } else { @pages_since_flatten = u32(pages) }
 }
@@ -65,32 +121,83 @@ pub fn Group.flatten_if_due(edit self, added: Size, limit: u32) {
 // Cuts out of each segment what newer ones hide, and drops those with nothing left. Lines aren't
 // fitted again, since fitting a line to guesses would add a second error to the first.
 pub fn Group.flatten(edit self) {
+  claim every offset: u8 { @predictions(offset) == top((old self).predictions(offset)) }
+
   var hidden = Offsets.of(@point_offsets()), kept = List<u8>(), new_points = List<(u8, u32)>()
   var rest = @bytes[@segments_start()..]
   while not rest.is_empty() {
+    invariant are_segments(rest) and are_segments(kept)
+    invariant every offset: u8 {
+      so_far =
+        @point_prediction(offset) + pages_for(new_points, offset) + predictions_in(kept, offset)
+      so_far.size == Int(hidden.has(offset))
+        and top(@predictions(offset))
+          == if hidden.has(offset) { so_far } else { top(predictions_in(rest, offset)) }
+    }
+
     decreases rest.size
 
+    proof first_segment(rest)
     segment = rest[..segment_size(rest)]
     rest = rest[segment.size..]
-    covered = cover.unpack(segment[line_size..])
-    visible = covered.without(hidden)
-    hidden.add_all(covered)
-
-    fitted = unpack_line(segment)
-    if visible == covered {
-      kept.extend(segment)
-    } else if visible.count() > 1 {
-      pack_segment(fitted, visible, edit kept)
-    } else if visible.first() is some(offset) {
-      new_points.push((offset, u32(fitted.page_at(offset))))
-    }
+    keep_visible(segment, edit hidden, edit kept, edit new_points)
   }
 
+  spec before = @bytes
   @bytes.truncate(@segments_start())
-  for (offset, page) in new_points { @put_point(offset, page) }
+  proof points_ignore_segments(before, @bytes, @point_count)
+  @put_points(new_points)
+  spec points = @bytes
   @bytes.extend(kept)
+  proof points_ignore_segments(points, @bytes, @point_count)
+  prove segment_bytes(@bytes, @point_count) == kept
   @bytes.shrink_to_fit()
   @pages_since_flatten = 0
+}
+
+// Adds what isn't hidden of a segment to `kept`, or to `points` if that's one offset. All of the
+// segment is hidden after that.
+fn keep_visible(
+  segment: [u8],
+  edit hidden: Offsets,
+  edit kept: List<u8>,
+  edit points: List<(u8, u32)>,
+) {
+  proved require is_segment(segment) and are_segments(kept)
+  claim are_segments(kept)
+  claim every offset: u8 {
+    hidden.has(offset) == ((old hidden).has(offset) or prediction_of(segment, offset).size > 0)
+  }
+
+  claim every offset: u8 {
+    added = if (old hidden).has(offset) { [] } else { prediction_of(segment, offset) }
+    (pages_for(points, offset) == pages_for(old points, offset)
+        and predictions_in(kept, offset) == predictions_in(old kept, offset) + added)
+      or (pages_for(points, offset) == pages_for(old points, offset) + added
+        and predictions_in(kept, offset) == predictions_in(old kept, offset))
+  }
+
+  proof one_segment(segment)
+  covered = cover.unpack(segment[line_size..])
+  visible = covered.without(hidden)
+  hidden.add_all(covered)
+
+  fitted = unpack_line(segment)
+  prove every offset: u8 {
+    prediction_of(segment, offset)
+      == if covered.has(offset) { [fitted.page_at(offset)] } else { [] }
+  }
+
+  if visible == covered {
+    proof segments_join(kept, segment)
+    kept.extend(segment)
+  } else if visible.count() > 1 {
+    prove visible.has(visible.members()[0])
+    pack_segment(fitted, visible, edit kept)
+  } else if visible.first() is some(offset) {
+    prove every other: u8 { visible.has(other) == (other == offset) }
+    points.push((offset, u32(fitted.page_at(offset))))
+  }
 }
 
 // Visits each segment's line and cover, from the top layer down.
@@ -102,8 +209,10 @@ pub fn Group.each_segment(self, visit: fn(Line, Offsets)) {
 
   var rest = @bytes[@segments_start()..]
   while not rest.is_empty() {
+    invariant are_segments(rest)
     decreases rest.size
 
+    proof first_segment(rest)
     visit(unpack_line(rest), cover.unpack(rest[line_size..]))
     rest = rest[segment_size(rest)..]
   }
@@ -123,46 +232,127 @@ fn Group.page_position(self, point: Size) -> Size {
 }
 
 fn Group.put_point(edit self, offset: u8, page: u32) {
+  claim segment_bytes(@bytes, @point_count) == segment_bytes(old @bytes, old @point_count)
+  claim every other: u8 {
+    @point_prediction(other)
+      == if other == offset { [Int(page)] } else { (old self).point_prediction(other) }
+  }
+
   if @find_point(offset) is some(point) {
     @bytes.store_le32(@page_position(point), page)
+    proof point_is_replaced(old @bytes, @bytes, @point_count, point)
     return
   }
 
-  var packed = [offset; page_number_size + 1]
+  var packed = [offset; point_size]
   packed.store_le32(0, page)
   insert(edit @bytes, @offsets_start(), packed)
+  proof point_is_added(old @bytes, @bytes, @point_count, packed)
   @point_count += 1
 }
 
+fn Group.put_points(edit self, points: [(u8, u32)]) {
+  claim segment_bytes(@bytes, @point_count) == segment_bytes(old @bytes, old @point_count)
+  claim every offset: u8 {
+    pages = (old self).point_prediction(offset) + pages_for(points, offset)
+    if pages.size <= 1 { @point_prediction(offset) == pages }
+  }
+
+  for done, point in points {
+    invariant segment_bytes(@bytes, @point_count) == segment_bytes(old @bytes, old @point_count)
+    invariant every offset: u8 {
+      pages = (old self).point_prediction(offset) + pages_for(points[..done], offset)
+      if pages.size <= 1 { @point_prediction(offset) == pages }
+    }
+
+    prove points[..done + 1][..done] == points[..done]
+    @put_point(point.0, point.1)
+  }
+}
+
 fn Group.remove_points(edit self, covered: Offsets) {
+  claim segment_bytes(@bytes, @point_count) == segment_bytes(old @bytes, old @point_count)
+  claim every offset: u8 {
+    @point_prediction(offset)
+      == if covered.has(offset) { [] } else { (old self).point_prediction(offset) }
+  }
+
   if not @point_offsets().any(offset => covered.has(offset)) { return }
 
   for point in reverse 0..@point_count {
-    if not covered.has(@point_offsets()[point]) { continue }
+    invariant point <= @point_count
+    invariant segment_bytes(@bytes, @point_count) == segment_bytes(old @bytes, old @point_count)
+    invariant every i in point..@point_count {
+      not covered.has(offset_bytes(@bytes, @point_count)[i])
+    }
 
-    page_position = @page_position(point)
-    @bytes.remove(@offsets_start() + point)
-    @bytes.remove_range(page_position, page_position + page_number_size)
-    @point_count -= 1
+    invariant every offset: u8 {
+      covered.has(offset) or @point_prediction(offset) == (old self).point_prediction(offset)
+    }
+
+    if covered.has(@point_offsets()[point]) { @remove_point(point) }
   }
 
   @bytes.shrink_to_fit()
 }
 
+fn Group.remove_point(edit self, point: Size) {
+  require point < @point_count
+  spec offsets = offset_bytes(old @bytes, old @point_count)
+  claim @point_count == old @point_count - 1
+  claim segment_bytes(@bytes, @point_count) == segment_bytes(old @bytes, old @point_count)
+  claim offset_bytes(@bytes, @point_count) == offsets.without(point)
+  claim every offset: u8 {
+    offset == offsets[point] or @point_prediction(offset) == (old self).point_prediction(offset)
+  }
+
+  page_position = @page_position(point)
+  @bytes.remove(@offsets_start() + point)
+  @bytes.remove_range(page_position, page_position + page_number_size)
+  proof point_is_removed(old @bytes, @bytes, @point_count, point)
+  @point_count -= 1
+}
+
 fn pack_segment(fitted: Line, covered: Offsets, edit out: List<u8>) {
+  proved require are_segments(out) and covered.first() is not none
+  proved require every offset: u8 {
+    if covered.has(offset) { is_in_range(fitted, offset) }
+  }
+
+  claim are_segments(out)
+  claim every offset: u8 {
+    predictions_in(out, offset)
+      == predictions_in(old out, offset)
+        + if covered.has(offset) { [fitted.page_at(offset)] } else { [] }
+  }
+
   out.push(fitted.origin)
   out.push(u8(fitted.slope - 1))
   out.put_le32(fitted.base_page)
   cover.pack(covered, edit out)
+
+  spec segment = out[old out.size..]
+  prove out == old out + segment
+  prove segment[line_size..] == out[old out.size + line_size..]
+  prove number_at(segment, 2) == fitted.base_page
+  prove every offset: u8 { line_at(segment, offset) == fitted.page_at(offset) }
+  proof one_segment(segment)
+  proof segments_join(old out, segment)
 }
 
 fn unpack_line(packed: [u8]) -> Line {
+  require packed.size >= line_size
+  claim every offset: u8 { result.page_at(offset) == line_at(packed, offset) }
+
   Line { origin: packed[0], slope: Int(packed[1]) + 1, base_page: packed.load_le32(2) }
 }
 
 fn segment_size(packed: [u8]) -> Size { line_size + cover.size(packed[line_size..]) }
 
 fn insert(edit bytes: List<u8>, at: Size, more: [u8]) {
+  require at <= bytes.size
+  claim bytes == (old bytes)[..at] + more + (old bytes)[at..]
+
   moved = bytes.size - at
   bytes.reserve_exact(more.size)
   bytes.grow_by(more.size, 0)
