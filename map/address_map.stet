@@ -1,20 +1,52 @@
 // The map from addresses to flash pages. It knows exactly which addresses have been written, and
 // where each one is to within `max_error` pages.
 
-import ./group { Group }
+import ./group { Group, top }
 import ./line
 import ./offsets { Offsets }
 
 const group_size = 256
 
-pub type AddressMap { pub readonly max_error: u8, compact_after: u32?, groups: List<Group> }
+pub type AddressMap {
+  pub readonly capacity: Size,
+  pub readonly max_error: u8,
+  compact_after: u32?,
+  groups: List<Group>,
+}
+  claim @groups.size * group_size >= @capacity
 
 // `overlaps` counts an address once for each segment that covers it from beneath a newer one.
 pub data Census { addresses: Int = 0, segments: Int = 0, overlaps: Int = 0, bytes: Int = 0 }
 
+// The page that each segment which covers this address predicts for it, from the top layer down.
+pub spec fn AddressMap.predictions(self, address: u32) -> [Int] {
+  if address >= @capacity { return [] }
+  @groups[address / group_size].predictions(u8(address % group_size))
+}
+
+// An address's predictions are as they were, except that the hidden ones may have been dropped.
+pub spec fn is_kept(before: [Int], after: [Int]) -> Bool { after == before or after == top(before) }
+
+// An address has one new prediction, which lies on top and is within the error of `page`.
+pub spec fn is_laid_over(before: [Int], after: [Int], page: Int, max_error: u8) -> Bool {
+  after.size > 0
+    and (after[0] - page).abs() <= max_error
+    and every layer in 1..after.size { before.has(after[layer]) }
+}
+
+pub spec fn ascends(run: [u32]) -> Bool {
+  every j in 0..run.size {
+    every i in 0..j { run[i] < run[j] }
+  }
+}
+
 // With `compact_after`, a group compacts itself each time that it has learned that many pages.
 pub fn AddressMap.new(capacity: Size, max_error: u8, compact_after: u32? = none) -> AddressMap {
+  claim result.max_error == max_error and result.capacity == capacity
+  claim every address: u32 { result.predictions(address) == [] }
+
   AddressMap {
+    capacity,
     max_error,
     compact_after,
     groups: List.filled(capacity.ceil_div(group_size), Group()),
@@ -23,48 +55,152 @@ pub fn AddressMap.new(capacity: Size, max_error: u8, compact_after: u32? = none)
 
 // Returns a page that's within the error of the address's newest page, and in the same run.
 pub fn AddressMap.guess(self, address: u32) -> u32? {
+  proved require address < @capacity
+  claim top(@predictions(address)) == if result is some(page) { [Int(page)] } else { [] }
+
   @groups[address / group_size].guess(u8(address % group_size))
 }
 
 // Records a run: ascending addresses that were written to the pages from `first_page` on.
 pub fn AddressMap.learn(edit self, run: [u32], first_page: u32) {
   require not run.is_empty()
+  proved require ascends(run) and run[run.size - 1] < @capacity
+  proved require first_page + run.size - 1 <= u32.max_value()
+  claim @max_error == old @max_error and @capacity == old @capacity
+
+  // The new segments are within the error and the run, for every address that they cover.
+  claim every i, address in run {
+    is_laid_over((old self).predictions(address), @predictions(address), first_page + i, @max_error)
+      and first_page <= @predictions(address)[0] < first_page + run.size
+  }
+
+  // They cover no other address, however near it is.
+  claim every address: u32 {
+    run.has(address) or is_kept((old self).predictions(address), @predictions(address))
+  }
 
   last_page = u32(first_page + run.size - 1)
   var offsets = [u8(0); group_size], done = 0
   while done < run.size {
-    index = run[done] / group_size
-    var count = 0
-    for address in run[done..] {
-      if address / group_size != index { break }
-      offsets[count] = u8(address % group_size)
-      count += 1
+    invariant 0 <= done <= run.size and @max_error == old @max_error and @capacity == old @capacity
+    invariant every i in 0..done {
+      is_laid_over((old self).predictions(run[i]), @predictions(run[i]), first_page + i, @max_error)
+        and first_page <= @predictions(run[i])[0] <= last_page
     }
 
-    @learn_in_group(index, offsets[..count], u32(first_page + done), last_page)
+    invariant every address: u32 {
+      run[..done].has(address) or is_kept((old self).predictions(address), @predictions(address))
+    }
+
+    invariant done == 0 or done == run.size or run[done - 1] / group_size < run[done] / group_size
+    decreases run.size - done
+
+    count = leading_offsets(run[done..], edit offsets)
+    @learn_in_group(run[done..done + count], offsets[..count], u32(first_page + done), last_page)
     done += count
   }
 }
 
+// Finds the offsets of the addresses that are in the first one's group, and returns how many.
+inline fn leading_offsets(run: [u32], edit offsets: [u8; group_size]) -> Size {
+  require not run.is_empty()
+  proved require ascends(run)
+  claim 1 <= result <= min(run.size, group_size)
+  claim every i in 0..result { run[i] == run[0] / group_size * group_size + offsets[i] }
+  claim result == run.size or run[result] / group_size > run[0] / group_size
+
+  index = run[0] / group_size
+  for count, address in run {
+    invariant every i in 0..count { i < group_size and run[i] == index * group_size + offsets[i] }
+    invariant count == 0 or run[count - 1] >= run[0] + count - 1
+
+    if address / group_size != index { return count }
+    offsets[count] = u8(address % group_size)
+  }
+
+  run.size
+}
+
 fn AddressMap.learn_in_group(
   edit self,
-  index: u32,
+  run: [u32],
   offsets: [u8],
   first_page: u32,
   last_page: u32,
 ) {
-  var done = 0
-  while done < offsets.size {
-    found = line.fit(offsets[done..], u32(first_page + done), last_page, @max_error)
-    @groups[index].add(found.line, offsets[done..done + found.count])
-    done += found.count
+  proved require 1 <= run.size <= group_size and offsets.size == run.size
+  proved require ascends(run) and run[run.size - 1] < @capacity
+  proved require every i in 0..run.size { run[i] == run[0] / group_size * group_size + offsets[i] }
+  proved require first_page + run.size - 1 <= last_page
+  claim @max_error == old @max_error and @capacity == old @capacity
+  claim every i, address in run {
+    is_laid_over((old self).predictions(address), @predictions(address), first_page + i, @max_error)
+      and first_page <= @predictions(address)[0] <= last_page
   }
 
+  claim every address: u32 {
+    run.has(address) or is_kept((old self).predictions(address), @predictions(address))
+  }
+
+  index = run[0] / group_size
+  prove every address: u32 {
+    if address / group_size == index and offsets.has(u8(address % group_size)) { run.has(address) }
+  } by {
+    if offsets.find(u8(address % group_size)) is some(i) { prove run[i] == address }
+  }
+
+  add_lines(edit @groups[index], offsets, first_page, last_page, @max_error)
   if @compact_after is some(limit) { @groups[index].flatten_if_due(offsets.size, limit) }
+}
+
+// Adds as many lines as it takes to serve all of the offsets.
+fn add_lines(edit target: Group, offsets: [u8], first_page: u32, last_page: u32, max_error: u8) {
+  proved require offsets.size <= group_size and first_page + offsets.size - 1 <= last_page
+  proved require line.ascends(offsets)
+  claim every i, offset in offsets {
+    is_laid_over(
+      (old target).predictions(offset),
+      target.predictions(offset),
+      first_page + i,
+      max_error,
+    ) and first_page <= target.predictions(offset)[0] <= last_page
+  }
+
+  claim every offset: u8 {
+    offsets.has(offset) or target.predictions(offset) == (old target).predictions(offset)
+  }
+
+  var done = 0
+  while done < offsets.size {
+    invariant 0 <= done <= offsets.size
+    invariant every i in 0..done {
+      is_laid_over(
+        (old target).predictions(offsets[i]),
+        target.predictions(offsets[i]),
+        first_page + i,
+        max_error,
+      ) and first_page <= target.predictions(offsets[i])[0] <= last_page
+    }
+
+    invariant every offset: u8 {
+      offsets[..done].has(offset) or target.predictions(offset) == (old target).predictions(offset)
+    }
+
+    decreases offsets.size - done
+
+    found = line.fit(offsets[done..], u32(first_page + done), last_page, max_error)
+    target.add(found.line, offsets[done..done + found.count])
+    done += found.count
+  }
 }
 
 // Leaves each address covered by just one segment. No guess changes.
 pub fn AddressMap.compact(edit self) {
+  claim @max_error == old @max_error and @capacity == old @capacity
+  claim every address: u32 {
+    @predictions(address) == top((old self).predictions(address))
+  }
+
   for edit each_group in @groups { each_group.flatten() }
 }
 

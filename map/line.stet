@@ -16,6 +16,12 @@ pub fn Line.page_at(self, offset: u8) -> Int {
 // A line, and how many of the leading offsets it serves.
 pub data Fit { line: Line, count: Size }
 
+pub spec fn ascends(offsets: [u8]) -> Bool {
+  every j in 0..offsets.size {
+    every i in 0..j { offsets[i] < offsets[j] }
+  }
+}
+
 // Fits as many of the leading offsets as one line through the first of them can serve. The offsets
 // ascend, and `offsets[i]` is on page `first_page + i`.
 //
@@ -24,6 +30,7 @@ pub data Fit { line: Line, count: Size }
 pub fn fit(offsets: [u8], first_page: u32, last_page: u32, max_error: u8) -> Fit {
   require 1 <= offsets.size <= 256
   require first_page + offsets.size - 1 <= last_page
+  proved require ascends(offsets)
   claim 1 <= result.count <= offsets.size
   claim every i in 0..result.count {
     (result.line.page_at(offsets[i]) - (first_page + i)).abs() <= max_error
