@@ -14,7 +14,7 @@ import ./report
 import ./store { Store }
 
 pub type PageCount = flash.PageCount
-pub type PageSize = flash.PageSize
+pub type PageSize = batch.PageSize
 pub type Report = report.Report
 
 // Page numbers are 32 bits wide, which is 16 TiB of flash in pages of 4 KiB.

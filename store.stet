@@ -1,8 +1,8 @@
 // Keeps pages on flash and finds them again. This is where the map's guesses meet the labels.
 
-import ./device/batch { Batch }
+import ./device/batch { Batch, PageSize }
 import ./device/blocks { Blocks, Victim }
-import ./device/flash { Flash, Label, PageCount, PageSize }
+import ./device/flash { Flash, Label, PageCount }
 import ./map/address_map { AddressMap }
 
 pub type Store {

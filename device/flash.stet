@@ -4,6 +4,8 @@
 // which lists its own address and those of up to `label_reach` pages on either side in its run. A
 // label never looks past its run, where there could be a stale copy of an address.
 
+import ./batch { PageSize }
+
 // Neighboring labels mostly repeat each other, so the simulation stores each address once, and a
 // label as how far it extends. Either way, a label can only be seen by reading its page.
 data Tag { address: u32, before: u8, after: u8 }
@@ -11,7 +13,6 @@ data Tag { address: u32, before: u8, after: u8 }
 // A block takes no memory until it's programmed.
 data Block { tags: List<Tag> = [], contents: List<u8> = [] }
 
-pub type PageSize = Int where 1 <= it < 1 << 32
 pub type PageCount = Int where 1 <= it < 1 << 32
 
 pub type Flash {
