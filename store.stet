@@ -75,7 +75,7 @@ pub fn Store.write(edit self, edit pages: Batch) {
     }
 
     first_page = @place(run)
-    @flash.program(first_page, run, (i, edit out) => out.extend(pages.page(done + i)))
+    @flash.program(first_page, run, pages, done)
     done += run.size
   }
 }
@@ -108,7 +108,7 @@ fn Store.reclaim(edit self, victim: Victim) {
   if victim.live_pages > 0 {
     run = @moving.sort()
     first_page = @place(run)
-    @flash.program(first_page, run, (i, edit out) => out.extend(@moving.page(i)))
+    @flash.program(first_page, run, @moving, 0)
     @moved_pages += run.size
     @moving.clear()
   }

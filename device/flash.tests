@@ -1,8 +1,15 @@
+// Each page holds the run's number and its own position in the run.
+fn Flash.program_run(edit self, first_page: u32, run: [u32], number: u8) {
+  var pages = Batch(2)
+  for i, address in run { pages.push(address, [number, u8(i)]) }
+  @program(first_page, run, pages, 0)
+}
+
 // Two runs lie side by side in the second block, and both have address 7.
 fn flash_with_two_runs(label_reach: u8) -> Flash {
   var flash = Flash(2, 8, 2, label_reach)
-  flash.program(8, [1, 3, 4, 6, 7], (i, edit out) => out.extend([1, u8(i)]))
-  flash.program(13, [7, 9], (i, edit out) => out.extend([2, u8(i)]))
+  flash.program_run(8, [1, 3, 4, 6, 7], 1)
+  flash.program_run(13, [7, 9], 2)
   flash
 }
 
@@ -31,7 +38,7 @@ test "a label stops at the ends of its run" {
 test "an erased block is programmed from its start" {
   var flash = flash_with_two_runs(2)
   flash.erase(1)
-  flash.program(8, [5], (_, edit out) => out.extend([3, 0]))
+  flash.program_run(8, [5], 3)
   expect flash.read_page(8, (contents, label) => contents == [3, 0] and label.find(3) is none)
   expect flash.erases == 1
 }

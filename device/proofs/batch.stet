@@ -51,3 +51,8 @@ proof fn order_is_ignored(before: Batch, after: Batch) {
     if after.addresses().find(address) is some(i) { prove before.entries.has(after.entries[i]) }
   }
 }
+
+pub proof fn pages_fit_in_memory(pages: Batch, count: Size) {
+  require count <= pages.count()
+  claim count * pages.page_size <= 1 << 56
+}

@@ -1,0 +1,182 @@
+// How the blocks' tags and contents make up numbered pages.
+
+part of flash
+
+spec fn is_whole(block: Block, pages_per_block: PageCount, page_size: PageSize) -> Bool {
+  block.tags.size <= pages_per_block
+    and block.contents.size == block.tags.size * page_size
+    and every at, tag in block.tags { tag.before <= at and at + tag.after < block.tags.size }
+}
+
+spec fn page_of(block: Block, at: Int, number: Int, page_size: PageSize) -> Page? {
+  tag = try block.tags.get(at)
+  Page {
+    address: tag.address,
+    contents: batch.page_in(block.contents, at, page_size),
+    first: number - tag.before,
+    last: number + tag.after,
+  }
+}
+
+spec fn pages_of(blocks: [Block], pages_per_block: PageCount, page_size: PageSize) -> [Page?] {
+  opaque
+
+  claim result.size == blocks.size * pages_per_block
+  claim every number in 0..result.size {
+    0 <= number / pages_per_block < blocks.size
+      and result[number]
+        == page_of(blocks[number / pages_per_block], number % pages_per_block, number, page_size)
+  }
+
+  range_list(0, blocks.size * pages_per_block).map(number => {
+    page_of(try blocks.get(number / pages_per_block), number % pages_per_block, number, page_size)
+  })
+}
+
+spec fn has_new_tags(before: [Tag], after: [Tag], run: [u32], reach: u8) -> Bool {
+  after.size == before.size + run.size and before.is_prefix_of(after) and every i in 0..run.size {
+    tag = after[before.size + i]
+    tag.address == run[i]
+      and tag.before == min(i, reach)
+      and tag.after == min(run.size - 1 - i, reach)
+  }
+}
+
+spec fn has_new_contents(
+  before: [u8],
+  after: [u8],
+  used: Int,
+  added: [[u8]],
+  page_size: PageSize,
+) -> Bool {
+  after.size == (used + added.size) * page_size and every slot in 0..used + added.size {
+    batch.page_in(after, slot, page_size)
+      == if slot < used { batch.page_in(before, slot, page_size) } else { added[slot - used] }
+  }
+}
+
+// A block's pages have consecutive numbers.
+pub proof fn block_is_a_range(block: Int, pages_per_block: PageCount, number: Int) {
+  require block >= 0, number >= 0
+
+  spec start = block * pages_per_block
+  claim (number / pages_per_block == block) == (start <= number < start + pages_per_block)
+  claim if number / pages_per_block == block { number % pages_per_block == number - start }
+}
+
+proof fn block_has_its_pages(
+  blocks: [Block],
+  pages_per_block: PageCount,
+  page_size: PageSize,
+  index: Int,
+) {
+  require 0 <= index < blocks.size
+
+  spec start = index * pages_per_block
+  spec pages = pages_of(blocks, pages_per_block, page_size)
+  claim 0 <= start and start + pages_per_block <= pages.size
+  claim every number in start..start + pages_per_block {
+    pages[number] == page_of(blocks[index], number - start, number, page_size)
+  } by {
+    block_is_a_range(index, pages_per_block, number)
+  }
+}
+
+proof fn run_is_programmed(
+  before: [Block],
+  after: [Block],
+  pages_per_block: PageCount,
+  page_size: PageSize,
+  first_page: u32,
+  run: [u32],
+  contents: [[u8]],
+  reach: u8,
+) {
+  spec index = first_page / pages_per_block
+  spec used = first_page % pages_per_block
+  spec old_pages = pages_of(before, pages_per_block, page_size)
+  spec new_pages = pages_of(after, pages_per_block, page_size)
+
+  require index < before.size,
+    after.size == before.size,
+    after == before.with_item_at(index, after[index])
+  require used == before[index].tags.size,
+    used + run.size <= pages_per_block,
+    contents.size == run.size
+  require has_new_tags(before[index].tags, after[index].tags, run, reach)
+  require has_new_contents(before[index].contents, after[index].contents, used, contents, page_size)
+  require ascends(run), labels_agree(old_pages, pages_per_block, reach)
+
+  claim has_new_run(old_pages, new_pages, first_page, run, contents, reach)
+  claim labels_agree(new_pages, pages_per_block, reach)
+
+  block_has_its_pages(before, pages_per_block, page_size, index)
+  block_has_its_pages(after, pages_per_block, page_size, index)
+  start = index * pages_per_block
+  prove first_page == start + used
+  prove every number in 0..new_pages.size {
+    (number / pages_per_block == index) == (start <= number < start + pages_per_block)
+  } by {
+    block_is_a_range(index, pages_per_block, number)
+  }
+
+  prove every number in 0..new_pages.size {
+    start <= number < start + pages_per_block or new_pages[number] == old_pages[number]
+  }
+
+  prove has_new_run(old_pages, new_pages, first_page, run, contents, reach)
+  new_labels_agree(old_pages, new_pages, pages_per_block, first_page, run, contents, reach)
+}
+
+proof fn new_labels_agree(
+  before: [Page?],
+  after: [Page?],
+  pages_per_block: PageCount,
+  first_page: Int,
+  run: [u32],
+  contents: [[u8]],
+  reach: u8,
+) {
+  require has_new_run(before, after, first_page, run, contents, reach), ascends(run)
+  require every number in first_page..first_page + run.size {
+    number / pages_per_block == first_page / pages_per_block
+  }
+
+  require labels_agree(before, pages_per_block, reach)
+  claim labels_agree(after, pages_per_block, reach)
+}
+
+proof fn block_is_erased(
+  before: [Block],
+  after: [Block],
+  pages_per_block: PageCount,
+  page_size: PageSize,
+  index: Int,
+  reach: u8,
+) {
+  spec old_pages = pages_of(before, pages_per_block, page_size)
+  spec new_pages = pages_of(after, pages_per_block, page_size)
+
+  require 0 <= index < before.size,
+    after.size == before.size,
+    after == before.with_item_at(index, after[index])
+  require after[index].tags.size == 0, labels_agree(old_pages, pages_per_block, reach)
+
+  claim has_erased(old_pages, new_pages, index, pages_per_block)
+  claim labels_agree(new_pages, pages_per_block, reach)
+
+  prove has_erased(old_pages, new_pages, index, pages_per_block)
+  remaining_labels_agree(old_pages, new_pages, pages_per_block, index, reach)
+}
+
+proof fn remaining_labels_agree(
+  before: [Page?],
+  after: [Page?],
+  pages_per_block: PageCount,
+  block: Int,
+  reach: u8,
+) {
+  require has_erased(before, after, block, pages_per_block),
+    labels_agree(before, pages_per_block, reach)
+  claim labels_agree(after, pages_per_block, reach)
+}
