@@ -5,7 +5,7 @@ part proofs/store
 import ./device/batch { Batch, PageSize }
 import ./device/blocks { Blocks, Victim }
 import ./device/flash { Flash, Label, Page, PageCount }
-import ./map/address_map { AddressMap }
+import ./map/address_map { AddressMap, ascends }
 
 pub type Store {
   pub readonly flash: Flash,
@@ -33,6 +33,14 @@ pub spec fn Store.home(self, address: u32) -> Int? {
 // What the store holds for an address.
 pub spec fn Store.stored(self, address: u32) -> [u8]? {
   stored_in(@flash.pages(), guesses_of(@map), address)
+}
+
+pub spec fn Store.has_shape_of(self, other: Store) -> Bool {
+  @map.capacity == other.map.capacity
+    and @map.max_error == other.map.max_error
+    and @flash.page_size == other.flash.page_size
+    and @blocks.count == other.blocks.count
+    and @blocks.pages_per_block == other.blocks.pages_per_block
 }
 
 // Between calls, the blocks' counts agree with the flash and the map.
@@ -111,21 +119,93 @@ fn Store.try_page(edit self, page: u32, address: u32, edit out: [u8]) -> u32 {
 
 // Writes a batch in order of address, with one run for each block that it reaches.
 pub fn Store.write(edit self, edit pages: Batch) {
+  proved require @is_settled() and pages.page_size == @flash.page_size
+  proved require every address in pages.addresses() { address < @map.capacity }
+  claim @is_settled() and @has_shape_of(old self)
+  claim every address: u32 {
+    @stored(address) == ((old pages).page_for(address) else (old self).stored(address))
+  }
+
   addresses = pages.sort()
+  prove every address in addresses { address < @map.capacity } by {
+    prove pages.page_for(address) is not none
+  }
+
   var done = 0
   while done < addresses.size {
-    if @blocks.room == 0 and @blocks.open_next() is some(victim) { @reclaim(victim) }
-
-    run = addresses[done..].first_items(@blocks.room)
-
-    // A guess is always in the right block, so counting stale pages takes no flash read.
-    for address in run {
-      if @map.guess(address) is some(guess) { @blocks.release(guess) }
+    invariant 0 <= done <= addresses.size and @is_settled() and @has_shape_of(old self)
+    invariant every i in 0..done { @stored(addresses[i]) == pages.pages()[i] }
+    invariant every address: u32 {
+      addresses[..done].has(address) or @stored(address) == (old self).stored(address)
     }
 
-    first_page = @place(run)
-    @flash.program(first_page, run, pages, done)
+    decreases addresses.size - done
+
+    @make_room()
+    run = addresses[done..].first_items(@blocks.room)
+    @write_run(run, pages, done)
     done += run.size
+  }
+}
+
+// Puts a run in the open block, in place of its addresses' older pages.
+fn Store.write_run(edit self, run: [u32], pages: Batch, start: Size) {
+  proved require @is_settled() and @can_place(run, pages, start)
+  claim @is_settled() and @has_shape_of(old self)
+  claim every i, address in run { @stored(address) == pages.pages()[start + i] }
+  claim every address: u32 {
+    run.has(address) or @stored(address) == (old self).stored(address)
+  }
+
+  spec owners = @owners()
+  release_all(edit @blocks, @map, run)
+  @place(run, pages, start)
+  proof counts_move(reassigned(owners, run, no_block), run, no_block, @blocks.open)
+  prove @owners() == reassigned(reassigned(owners, run, no_block), run, @blocks.open)
+}
+
+// A guess is always in the right block, so counting stale pages takes no flash read.
+fn release_all(edit counts: Blocks, map: AddressMap, run: [u32]) {
+  spec owners = owners_of(guesses_of(map), old counts.pages_per_block)
+  proved require ascends(run) and every address in run { address < owners.size }
+  proved require every owner in owners { no_block <= owner < counts.count }
+  proved require every block in 0..counts.count {
+    counts.live_count(block) == owners.count_of(block)
+  }
+
+  claim every block in 0..counts.count {
+    counts.fill_level(block) == (old counts).fill_level(block)
+      and counts.live_count(block) == reassigned(owners, run, no_block).count_of(block)
+  }
+
+  for done, address in run {
+    invariant every block in 0..counts.count {
+      counts.fill_level(block) == (old counts).fill_level(block)
+        and counts.live_count(block) == reassigned(owners, run[..done], no_block).count_of(block)
+    }
+
+    proof one_more_moves(owners, run, done, no_block)
+    if map.guess(address) is some(guess) { counts.release(guess) }
+  }
+
+  prove run[..run.size] == run
+}
+
+// Opens another block if this one is full.
+fn Store.make_room(edit self) {
+  proved require @is_settled()
+  claim @is_settled() and @has_shape_of(old self) and @blocks.room > 0
+  claim every address: u32 { @stored(address) == (old self).stored(address) }
+
+  if @blocks.room == 0 and @blocks.open_next() is some(victim) {
+    proof some_block_has_a_stale_page(
+      @owners(),
+      @blocks.count,
+      @blocks.open,
+      @blocks.pages_per_block,
+      victim.live_pages,
+    )
+    @reclaim(victim)
   }
 }
 
@@ -137,42 +217,163 @@ pub fn Store.compact(edit self) {
   prove guesses_of(@map) == guesses_of(old @map)
 }
 
-// Chooses pages for a run and points the map at them. Returns the first.
-fn Store.place(edit self, run: [u32]) -> u32 {
-  require not run.is_empty()
+// Programs a run on the open block's next pages, and points the map at them.
+fn Store.place(edit self, run: [u32], pages: Batch, start: Size) {
+  proved require @can_place(run, pages, start)
+  proved require @flash.fill_levels()[@blocks.open] == @blocks.fill_level(@blocks.open)
+  claim @has_shape_of(old self)
+  claim every i, address in run { @stored(address) == pages.pages()[start + i] }
+  claim every address: u32 {
+    run.has(address) or @stored(address) == (old self).stored(address)
+  }
+
+  claim @owners() == reassigned((old self).owners(), run, @blocks.open)
+  claim @blocks.room == old @blocks.room - run.size
+  claim every block in 0..@blocks.count {
+    added = if block == @blocks.open { run.size } else { 0 }
+    @flash.fill_levels()[block] == (old @flash).fill_levels()[block] + added
+      and @blocks.fill_level(block) == (old @blocks).fill_level(block) + added
+      and @blocks.live_count(block) == (old @blocks).live_count(block) + added
+  }
 
   first_page = @blocks.allocate(run.size)
+  proof run_is_in_block(first_page, run.size, @blocks.open, @blocks.count, @blocks.pages_per_block)
   @map.learn(run, first_page)
-  first_page
+  @flash.program(first_page, run, pages, start)
+  prove has_new_guesses(guesses_of(old @map), guesses_of(@map), first_page, run, @map.max_error)
+  proof new_run_is_found(
+    (old @flash).pages(),
+    @flash.pages(),
+    guesses_of(old @map),
+    guesses_of(@map),
+    first_page,
+    run,
+    pages.pages()[start..start + run.size],
+    @blocks.pages_per_block,
+    @map.max_error,
+  )
+  proof new_run_is_owned(
+    guesses_of(old @map),
+    guesses_of(@map),
+    first_page,
+    run,
+    @blocks.open,
+    @blocks.pages_per_block,
+    @map.max_error,
+  )
 }
 
 // Moves a block's live pages to the block that was just opened, as one sorted run, and erases it.
 // Segments may still point into it, but only for addresses that newer segments hide.
 fn Store.reclaim(edit self, victim: Victim) {
+  proved require @is_settled_but_for(victim) and victim.live_pages < @blocks.room
+  claim @is_settled() and @has_shape_of(old self) and @blocks.room > 0
+  claim every address: u32 { @stored(address) == (old self).stored(address) }
+
   if victim.live_pages >= @flash.pages_per_block { panic("there are more pages than addresses") }
 
-  var page = victim.block * @flash.pages_per_block
-  while @moving.count() < victim.live_pages {
-    @flash.read_page(u32(page), (contents, label) => {
-      if is_live(label, @map) { @moving.push(label.address, contents) }
+  if victim.live_pages > 0 { @move_out(victim) }
+
+  spec before = @flash.pages()
+  @flash.erase(victim.block)
+  proof erase_loses_nothing(
+    before,
+    @flash.pages(),
+    guesses_of(@map),
+    victim.block,
+    @blocks.pages_per_block,
+    @map.max_error,
+  )
+}
+
+fn Store.move_out(edit self, victim: Victim) {
+  proved require @is_settled_but_for(victim) and 0 < victim.live_pages < @blocks.room
+  claim @is_settled_but_for(Victim { block: victim.block, live_pages: 0 })
+  claim @has_shape_of(old self) and @blocks.room > 0
+  claim every address: u32 { @stored(address) == (old self).stored(address) }
+
+  spec owners = @owners()
+  var moving = replace(edit @moving, Batch(@flash.page_size))
+  collect_live(edit @flash, @map, victim, edit moving)
+  run = moving.sort()
+  prove every i, address in run {
+    address < owners.size
+      and owners[address] == victim.block
+      and moving.pages()[i] == @stored(address)
+  } by {
+    prove moving.page_for(address) == moving.pages()[i]
+  }
+
+  proof counts_move(owners, run, victim.block, @blocks.open)
+  @place(run, moving, 0)
+  @moved_pages += run.size
+  moving.clear()
+  @moving = moving
+}
+
+// Reads the victim's pages until it has found all of the live ones.
+fn collect_live(edit source: Flash, map: AddressMap, victim: Victim, edit found: Batch) {
+  spec pages = (old source).pages()
+  spec guesses = guesses_of(map)
+  spec owners = owners_of(guesses, old source.pages_per_block)
+  proved require leads_home(pages, guesses) and map.capacity < 1 << 32
+  proved require source.fill_levels().get(victim.block) == source.pages_per_block
+  proved require victim.live_pages == owners.count_of(victim.block)
+  proved require found.count() == 0 and found.page_size == source.page_size
+  claim source.pages() == pages and source.fill_levels() == (old source).fill_levels()
+  claim found.count() == victim.live_pages and found.page_size == source.page_size
+  claim every address: u32 {
+    if found.page_for(address) is some(page) {
+      owners.get(address) == victim.block and stored_in(pages, guesses, address) == page
+    }
+  }
+
+  proof flash.full_block_is_programmed(source, victim.block)
+  spec start = victim.block * source.pages_per_block
+  var page = victim.block * source.pages_per_block
+  while found.count() < victim.live_pages {
+    invariant source.pages() == pages and source.fill_levels() == (old source).fill_levels()
+    invariant found.page_size == source.page_size and found.count() <= victim.live_pages
+    invariant start <= page <= start + source.pages_per_block
+    invariant has_homes(found.addresses(), pages, guesses, start, page)
+    invariant every i, address in found.addresses() {
+      stored_in(pages, guesses, address) == found.pages()[i]
+    }
+
+    decreases start + source.pages_per_block - page
+
+    proof more_are_live(
+      found.addresses(),
+      pages,
+      guesses,
+      victim.block,
+      page,
+      source.pages_per_block,
+      source.label_reach,
+    )
+    proof live_page_is_home(pages, guesses, page, source.pages_per_block, source.label_reach)
+    source.read_page(u32(page), (contents, label) => {
+      if is_live(label, map) { found.push(label.address, contents) }
     })
 
     page += 1
   }
 
-  if victim.live_pages > 0 {
-    run = @moving.sort()
-    first_page = @place(run)
-    @flash.program(first_page, run, @moving, 0)
-    @moved_pages += run.size
-    @moving.clear()
-  }
-
-  @flash.erase(victim.block)
+  proof homes_are_in_block(
+    found.addresses(),
+    pages,
+    guesses,
+    victim.block,
+    page,
+    source.pages_per_block,
+    source.label_reach,
+  )
 }
 
 // The map's guess is always in the newest copy's run, and within reach of its label. A run has no
 // address twice, so no stale copy's label lists that page.
 fn is_live(label: Label, map: AddressMap) -> Bool {
+  proved require label.address < map.capacity
+
   label.lists_page(map.guess(label.address) else panic("every address on flash is in the map"))
 }

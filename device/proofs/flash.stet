@@ -82,6 +82,16 @@ proof fn block_has_its_pages(
   }
 }
 
+pub proof fn full_block_is_programmed(source: Flash, block: Int) {
+  require source.fill_levels().get(block) == source.pages_per_block
+
+  spec start = block * source.pages_per_block
+  claim 0 <= start and start + source.pages_per_block <= source.pages().size <= 1 << 32
+  claim every number in start..start + source.pages_per_block { source.pages()[number] is not none }
+
+  block_has_its_pages(source.blocks, source.pages_per_block, source.page_size, block)
+}
+
 proof fn run_is_programmed(
   before: [Block],
   after: [Block],
