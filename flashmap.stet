@@ -50,9 +50,39 @@ Problem is Shown {
 }
 
 pub type Drive { pub readonly options: Options, buffer: WriteBuffer, store: Store }
+  claim @store.map.capacity == @options.capacity and @store.map.max_error == @options.max_error
+  claim @store.flash.page_size == @options.page_size
+    and @buffer.batch.page_size == @options.page_size
+  claim @store.is_settled()
+  claim @buffer.count() < @options.buffer_pages
+  claim every address in @buffer.batch.addresses() { address < @options.capacity }
+  // Only a write changes what an address holds.
+  claim every pub method except [write] {
+    every address: Int { @contents(address) == (old self).contents(address) }
+  }
+
+// What an address holds, or none if it was never written. Claims tie this to writes and reads.
+pub spec fn Drive.contents(self, address: Int) -> [u8]? {
+  if not (0 <= address < @options.capacity) { return none }
+  @buffer.batch.page_for(u32(address)) else @store.stored(u32(address))
+}
+
+// On any drive, the guess that a read starts from is within the chosen error of the page that it
+// returns, and the label at the guess lists that page.
+pub proof fn guesses_keep_to_the_error(drive: Drive, address: u32) {
+  claim if drive.store.guess(address) is some(guess) {
+    drive.store.home(address) is some(home) and (guess - home).abs() <= drive.options.max_error
+  }
+
+  store.guess_is_near_home(drive.store, address)
+}
 
 // Makes a drive on which nothing has been written.
 pub fn Drive.new(options: Options) -> Drive fails Problem {
+  claim if succeeds {
+    result.options == options and every address: Int { result.contents(address) is none }
+  }
+
   block_count =
     blocks.blocks_needed(options.capacity, options.pages_per_block, options.spare_percent)
   flash_pages = block_count * options.pages_per_block
@@ -70,14 +100,19 @@ pub fn Drive.new(options: Options) -> Drive fails Problem {
 pub fn Drive.write(edit self, address: Int, page: [u8]) fails Problem {
   claim succeeds == (0 <= address < @options.capacity and page.size == @options.page_size)
   claim if fails { identical(self, old self) }
+  claim if succeeds { @contents(address) == page }
+  claim every other: Int {
+    other == address or @contents(other) == (old self).contents(other)
+  }
 
   @buffer.put(@checked_address(address, page.size), page)
-  if @buffer.count() >= @options.buffer_pages { @flush() }
+  if @buffer.count() >= @options.buffer_pages { flush_buffer(edit @buffer, edit @store) }
 }
 
 // Returns the newest page that was written to an address, or none if there never was one.
 pub fn Drive.read(edit self, address: Int) -> List<u8>? fails Problem {
   claim succeeds == (0 <= address < @options.capacity)
+  claim if succeeds { result == @contents(address) }
   claim @flash_reads() <= (old self).flash_reads() + 2
   claim if fails or result is none { @flash_reads() == (old self).flash_reads() }
   claim if fails { identical(self, old self) }
@@ -90,7 +125,12 @@ pub fn Drive.read(edit self, address: Int) -> List<u8>? fails Problem {
 // as it was.
 pub fn Drive.read_into(edit self, address: Int, edit page: [u8]) -> Bool fails Problem {
   claim succeeds == (0 <= address < @options.capacity and page.size == @options.page_size)
+  claim if succeeds {
+    @contents(address) == if result { page } else { none }
+  }
+
   claim @flash_reads() <= (old self).flash_reads() + 2
+  claim if @options.max_error == 0 { @flash_reads() <= (old self).flash_reads() + 1 }
   claim if fails or not result {
     page == old page and @flash_reads() == (old self).flash_reads()
   }
@@ -107,10 +147,20 @@ pub fn Drive.read_into(edit self, address: Int, edit page: [u8]) -> Bool fails P
 }
 
 // Sorts the buffered writes, puts them on flash and lays their segments over the older ones.
-pub fn Drive.flush(edit self) { @buffer.drain((edit pages) => @store.write(edit pages)) }
+pub fn Drive.flush(edit self) {
+  claim @buffer.count() == 0
+
+  flush_buffer(edit @buffer, edit @store)
+}
 
 // Flattens the map, so that no segment lies over another. It doesn't touch the flash.
-pub fn Drive.compact(edit self) { @store.compact() }
+pub fn Drive.compact(edit self) {
+  claim every address: u32 { @store.map.predictions(address).size <= 1 }
+  claim every address: u32 { @store.guess(address) == (old @store).guess(address) }
+  claim identical(@buffer, old @buffer) and identical(@store.flash, old @store.flash)
+
+  @store.compact()
+}
 
 // Every page that has been read from flash so far, including to reclaim blocks.
 pub fn Drive.flash_reads(self) -> Int { @store.flash.reads }
@@ -157,4 +207,17 @@ fn Drive.checked_address(self, address: Int, page_size: Size) -> u32 fails Probl
   if not (0 <= address < @options.capacity) { fail :out_of_range(address) }
   if page_size != @options.page_size { fail :wrong_page_size(page_size) }
   u32(address)
+}
+
+fn flush_buffer(edit buffer: WriteBuffer, edit target: Store) {
+  proved require target.is_settled() and buffer.batch.page_size == target.flash.page_size
+  proved require every address in buffer.batch.addresses() { address < target.map.capacity }
+  claim target.is_settled() and target.has_shape_of(old target)
+  claim buffer.count() == 0 and buffer.batch.page_size == old buffer.batch.page_size
+  claim every address: u32 {
+    target.stored(address)
+      == ((old buffer.batch).page_for(address) else (old target).stored(address))
+  }
+
+  buffer.drain((edit pages) => target.write(edit pages))
 }

@@ -209,6 +209,8 @@ fn Block.add_contents(edit self, pages: Batch, start: Size, count: Size) {
 
 // Makes one flash read, and lends the page's contents and label to `use`.
 pub inline fn Flash.read_page<R: Owned>(edit self, page: u32, use: fn([u8], Label) -> R) -> R {
+  proved require page < @pages().size and @pages()[page] is not none
+
   @reads += 1
   use(@contents_at(page), @label_at(page))
 }

@@ -103,6 +103,22 @@ proof fn home_lists_itself(
   }
 }
 
+pub proof fn guess_is_near_home(store: Store, address: u32) {
+  claim if store.guess(address) is some(guess) {
+    store.home(address) is some(home) and (guess - home).abs() <= store.map.max_error
+  }
+
+  if store.guess(address) is some(guess) {
+    home_lists_itself(
+      store.flash.pages(),
+      store.flash.pages_per_block,
+      store.flash.label_reach,
+      guess,
+      address,
+    )
+  }
+}
+
 // Writing a run
 
 spec fn Store.can_place(self, run: [u32], pages: Batch, start: Size) -> Bool {
