@@ -8,6 +8,7 @@ pub module
 
 import ./device/batch { WriteBuffer }
 import ./device/blocks
+import ./device/counter
 import ./device/flash
 import ./map/address_map { AddressMap }
 import ./report
@@ -79,6 +80,8 @@ pub proof fn guesses_keep_to_the_error(drive: Drive, address: u32) {
 
 // Makes a drive on which nothing has been written.
 pub fn Drive.new(options: Options) -> Drive fails Problem {
+  claim never panics
+  claim terminates
   claim if succeeds {
     result.options == options and every address: Int { result.contents(address) is none }
   }
@@ -98,6 +101,8 @@ pub fn Drive.new(options: Options) -> Drive fails Problem {
 
 // Writes one whole page. Reads see it at once, though it only reaches flash at the next flush.
 pub fn Drive.write(edit self, address: Int, page: [u8]) fails Problem {
+  claim never panics except [counter.add]
+  claim terminates
   claim succeeds == (0 <= address < @options.capacity and page.size == @options.page_size)
   claim if fails { identical(self, old self) }
   claim if succeeds { @contents(address) == page }
@@ -111,6 +116,8 @@ pub fn Drive.write(edit self, address: Int, page: [u8]) fails Problem {
 
 // Returns the newest page that was written to an address, or none if there never was one.
 pub fn Drive.read(edit self, address: Int) -> List<u8>? fails Problem {
+  claim never panics except [counter.add]
+  claim terminates
   claim succeeds == (0 <= address < @options.capacity)
   claim if succeeds { result == @contents(address) }
   claim @flash_reads() <= (old self).flash_reads() + 2
@@ -124,6 +131,8 @@ pub fn Drive.read(edit self, address: Int) -> List<u8>? fails Problem {
 // Reads without allocating. If the address was never written, it returns false and leaves `page`
 // as it was.
 pub fn Drive.read_into(edit self, address: Int, edit page: [u8]) -> Bool fails Problem {
+  claim never panics except [counter.add]
+  claim terminates
   claim succeeds == (0 <= address < @options.capacity and page.size == @options.page_size)
   claim if succeeds {
     @contents(address) == if result { page } else { none }
@@ -148,6 +157,8 @@ pub fn Drive.read_into(edit self, address: Int, edit page: [u8]) -> Bool fails P
 
 // Sorts the buffered writes, puts them on flash and lays their segments over the older ones.
 pub fn Drive.flush(edit self) {
+  claim never panics except [counter.add]
+  claim terminates
   claim @buffer.count() == 0
 
   flush_buffer(edit @buffer, edit @store)
@@ -155,6 +166,8 @@ pub fn Drive.flush(edit self) {
 
 // Flattens the map, so that no segment lies over another. It doesn't touch the flash.
 pub fn Drive.compact(edit self) {
+  claim never panics
+  claim terminates
   claim every address: u32 { @store.map.predictions(address).size <= 1 }
   claim every address: u32 { @store.guess(address) == (old @store).guess(address) }
   claim identical(@buffer, old @buffer) and identical(@store.flash, old @store.flash)

@@ -4,6 +4,7 @@ part proofs/store
 
 import ./device/batch { Batch, PageSize }
 import ./device/blocks { Blocks, Victim }
+import ./device/counter
 import ./device/flash { Flash, Label, Page, PageCount }
 import ./map/address_map { AddressMap, ascends }
 
@@ -84,10 +85,10 @@ pub fn Store.read_into(edit self, address: u32, edit out: [u8]) -> Bool {
   claim @extra_reads - old @extra_reads == @flash.reads - old @flash.reads - Int(result)
 
   guess = @map.guess(address) else return false
-  @reads += 1
+  counter.add(edit @reads, 1)
   page = @try_page(guess, address, edit out)
   if page != guess {
-    @extra_reads += 1
+    counter.add(edit @extra_reads, 1)
     if @try_page(page, address, edit out) != page { panic("neighboring labels agree") }
   }
 
@@ -306,7 +307,7 @@ fn Store.move_out(edit self, victim: Victim) {
 
   proof counts_move(owners, run, victim.block, @blocks.open)
   @place(run, moving, 0)
-  @moved_pages += run.size
+  counter.add(edit @moved_pages, run.size)
   moving.clear()
   @moving = moving
 }

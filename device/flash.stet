@@ -7,6 +7,7 @@
 part proofs/flash
 
 import ./batch { Batch, PageSize }
+import ./counter
 import ../map/address_map { ascends }
 
 // Neighboring labels mostly repeat each other, so the simulation stores each address once, and a
@@ -165,7 +166,7 @@ pub fn Flash.program(edit self, first_page: u32, run: [u32], pages: Batch, start
     pages.pages()[start..start + run.size],
     @label_reach,
   )
-  @writes += run.size
+  counter.add(edit @writes, run.size)
 }
 
 fn Block.add_tags(edit self, run: [u32], reach: u8) {
@@ -211,7 +212,7 @@ fn Block.add_contents(edit self, pages: Batch, start: Size, count: Size) {
 pub inline fn Flash.read_page<R: Owned>(edit self, page: u32, use: fn([u8], Label) -> R) -> R {
   proved require page < @pages().size and @pages()[page] is not none
 
-  @reads += 1
+  counter.add(edit @reads, 1)
   use(@contents_at(page), @label_at(page))
 }
 
@@ -247,7 +248,7 @@ pub fn Flash.erase(edit self, block: Size) {
   @blocks[block].tags.clear()
   @blocks[block].contents.clear()
   proof block_is_erased(old @blocks, @blocks, @pages_per_block, @page_size, block, @label_reach)
-  @erases += 1
+  counter.add(edit @erases, 1)
 }
 
 // The bytes that a label would take beside a real page: its addresses, and a count for each side.
