@@ -57,9 +57,19 @@ pub type Drive { pub readonly options: Options, buffer: WriteBuffer, store: Stor
   claim @store.is_settled()
   claim @buffer.count() < @options.buffer_pages
   claim every address in @buffer.batch.addresses() { address < @options.capacity }
+  claim every pub method { @options == old @options }
   // Only a write changes what an address holds.
   claim every pub method except [write] {
     every address: Int { @contents(address) == (old self).contents(address) }
+  }
+  // A read is counted once if it went to flash, and as extra if it went there twice.
+  claim every pub method except [write, flush] {
+    taken = @flash_reads() - (old self).flash_reads()
+    @store.reads == old @store.reads + Int(taken > 0)
+      and @store.extra_reads == old @store.extra_reads + Int(taken == 2)
+  }
+  claim every pub method except [read, read_into] {
+    @store.reads == old @store.reads and @store.extra_reads == old @store.extra_reads
   }
 
 // What an address holds, or none if it was never written. Claims tie this to writes and reads.
@@ -78,10 +88,17 @@ pub proof fn guesses_keep_to_the_error(drive: Drive, address: u32) {
   store.guess_is_near_home(drive.store, address)
 }
 
+// The capacity and its spare, rounded down to whole blocks, and two blocks more.
+spec fn flash_pages_for(options: Options) -> Int {
+  pages = options.capacity * (100 + options.spare_percent) / 100
+  pages - pages % options.pages_per_block + 2 * options.pages_per_block
+}
+
 // Makes a drive on which nothing has been written.
 pub fn Drive.new(options: Options) -> Drive fails Problem {
   claim never panics
   claim terminates
+  claim fails == (flash_pages_for(options) > 1 << 32)
   claim if succeeds {
     result.options == options and every address: Int { result.contents(address) is none }
   }
@@ -121,6 +138,7 @@ pub fn Drive.read(edit self, address: Int) -> List<u8>? fails Problem {
   claim succeeds == (0 <= address < @options.capacity)
   claim if succeeds { result == @contents(address) }
   claim @flash_reads() <= (old self).flash_reads() + 2
+  claim if @options.max_error == 0 { @flash_reads() <= (old self).flash_reads() + 1 }
   claim if fails or result is none { @flash_reads() == (old self).flash_reads() }
   claim if fails { identical(self, old self) }
 
@@ -180,6 +198,8 @@ pub fn Drive.flash_reads(self) -> Int { @store.flash.reads }
 
 // Measures the map as it stands, by walking all of it. To include buffered writes, flush first.
 pub fn Drive.report(self) -> Report {
+  claim result.reads == @store.reads and result.extra_reads == @store.extra_reads
+
   census = @store.map.census()
   Report {
     max_error: @options.max_error,
