@@ -3,7 +3,7 @@
 part proofs/batch
 
 import sorted/numbers
-import ../map/address_map { ascends }
+import ../order { ascends }
 
 pub type PageSize = Int where 1 <= it < 1 << 32
 

@@ -8,7 +8,7 @@ part proofs/flash
 
 import ./batch { Batch, PageSize }
 import ./counter
-import ../map/address_map { ascends }
+import ../order { ascends }
 
 // Neighboring labels mostly repeat each other, so the simulation stores each address once, and a
 // label as how far it extends. Either way, a label can only be seen by reading its page.

@@ -4,6 +4,7 @@
 import ./group { Group, top }
 import ./line
 import ./offsets { Offsets }
+import ../order { ascends }
 
 const group_size = 256
 
@@ -32,12 +33,6 @@ pub spec fn is_laid_over(before: [Int], after: [Int], page: Int, max_error: u8) 
   after.size > 0
     and (after[0] - page).abs() <= max_error
     and every layer in 1..after.size { before.has(after[layer]) }
-}
-
-pub spec fn ascends(run: [u32]) -> Bool {
-  every j in 0..run.size {
-    every i in 0..j { run[i] < run[j] }
-  }
 }
 
 // With `compact_after`, a group compacts itself each time that it has learned that many pages.
@@ -156,7 +151,7 @@ fn AddressMap.learn_in_group(
 // Adds as many lines as it takes to serve all of the offsets.
 fn add_lines(edit target: Group, offsets: [u8], first_page: u32, last_page: u32, max_error: u8) {
   proved require offsets.size <= group_size and first_page + offsets.size - 1 <= last_page
-  proved require line.ascends(offsets)
+  proved require ascends(offsets)
   claim every i, offset in offsets {
     is_laid_over(
       (old target).predictions(offset),

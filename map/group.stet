@@ -15,6 +15,7 @@ part proofs/group
 import ./cover
 import ./line { Line }
 import ./offsets { Offsets }
+import ../order { has_no_repeats }
 
 const page_number_size = 4
 const point_size = page_number_size + 1

@@ -2,6 +2,8 @@
 //
 // A line stays inside one group of 256 addresses, so it sees an address as a one-byte offset.
 
+import ../order { ascends }
+
 // Pages per address, in 256ths. It's never above one, since no address takes two pages. Eight bits
 // are enough to follow any regular stride across a group without a miss.
 pub type Slope = Int where 1 <= it <= 256
@@ -15,12 +17,6 @@ pub fn Line.page_at(self, offset: u8) -> Int {
 
 // A line, and how many of the leading offsets it serves.
 pub data Fit { line: Line, count: Size }
-
-pub spec fn ascends(offsets: [u8]) -> Bool {
-  every j in 0..offsets.size {
-    every i in 0..j { offsets[i] < offsets[j] }
-  }
-}
 
 // Fits as many of the leading offsets as one line through the first of them can serve. The offsets
 // ascend, and `offsets[i]` is on page `first_page + i`.

@@ -245,12 +245,6 @@ spec fn reassigned(owners: [Int], run: [u32], block: Int) -> [Int] {
   if last < owners.size { before.with_item_at(last, block) } else { before }
 }
 
-spec fn has_no_repeats(run: [u32]) -> Bool {
-  every j in 0..run.size {
-    every i in 0..j { run[i] != run[j] }
-  }
-}
-
 proof fn one_more_moves(owners: [Int], run: [u32], done: Int, to: Int) {
   require has_no_repeats(run), 0 <= done < run.size, run[done] < owners.size
 

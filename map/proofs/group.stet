@@ -121,12 +121,6 @@ spec fn segment_bytes(bytes: [u8], count: Int) -> [u8] {
   bytes[count * point_size..]
 }
 
-spec fn has_no_repeats(offsets: [u8]) -> Bool {
-  every j in 0..offsets.size {
-    every i in 0..j { offsets[i] != offsets[j] }
-  }
-}
-
 spec fn page_of_point(bytes: [u8], count: Int, point: Int) -> Int {
   require 0 <= point < count, count * point_size <= bytes.size
 
