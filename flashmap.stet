@@ -84,8 +84,6 @@ pub proof fn guesses_keep_to_the_error(drive: Drive, address: u32) {
   claim if drive.store.guess(address) is some(guess) {
     drive.store.home(address) is some(home) and (guess - home).abs() <= drive.options.max_error
   }
-
-  store.guess_is_near_home(drive.store, address)
 }
 
 // The capacity and its spare, rounded down to whole blocks, and two blocks more.

@@ -37,6 +37,7 @@ pub spec fn Store.stored(self, address: u32) -> [u8]? {
   stored_in(@flash.pages(), guesses_of(@map), address)
 }
 
+// The two have the same sizes and the same error.
 pub spec fn Store.has_shape_of(self, other: Store) -> Bool {
   @map.capacity == other.map.capacity
     and @map.max_error == other.map.max_error
@@ -189,8 +190,6 @@ fn release_all(edit counts: Blocks, map: AddressMap, run: [u32]) {
     proof one_more_moves(owners, run, done, no_block)
     if map.guess(address) is some(guess) { counts.release(guess) }
   }
-
-  prove run[..run.size] == run
 }
 
 // Opens another block if this one is full.
@@ -216,7 +215,6 @@ pub fn Store.compact(edit self) {
   claim every address: u32 { @map.predictions(address).size <= 1 }
 
   @map.compact()
-  prove guesses_of(@map) == guesses_of(old @map)
 }
 
 // Programs a run on the open block's next pages, and points the map at them.
@@ -242,7 +240,6 @@ fn Store.place(edit self, run: [u32], pages: Batch, start: Size) {
   proof run_is_in_block(first_page, run.size, @blocks.open, @blocks.count, @blocks.pages_per_block)
   @map.learn(run, first_page)
   @flash.program(first_page, run, pages, start)
-  prove has_new_guesses(guesses_of(old @map), guesses_of(@map), first_page, run, @map.max_error)
   proof new_run_is_found(
     (old @flash).pages(),
     @flash.pages(),
@@ -302,8 +299,6 @@ fn Store.move_out(edit self, victim: Victim) {
     address < owners.size
       and owners[address] == victim.block
       and moving.pages()[i] == @stored(address)
-  } by {
-    prove moving.page_for(address) == moving.pages()[i]
   }
 
   proof counts_move(owners, run, victim.block, @blocks.open)

@@ -55,7 +55,6 @@ pub fn Batch.push(edit self, address: u32, page: [u8]) {
 
   entry = (u64(address) << 32) | u32(@entries.size)
   prove address_of(entry) == address and slot_of(entry) == @entries.size
-  proof page_is_appended(@contents, @entries.size, page)
   @entries.push(entry)
   @contents.extend(page)
 }
@@ -66,9 +65,7 @@ fn Batch.overwrite(edit self, position: Size, page: [u8]) {
   claim @pages() == (old self).pages().with_item_at(position, page)
 
   slot = u32.wrap(@entries[position])
-  proof page_is_inside(@contents, @entries.size, slot, @page_size)
   @contents.chunk(slot, @page_size).copy_from(page)
-  proof page_is_replaced(old @contents, @contents, @entries.size, slot, page)
 }
 
 // Puts the pages in order of address, and returns those addresses.
@@ -90,7 +87,6 @@ pub fn Batch.page(self, position: Size) -> [u8] {
   claim result == @pages()[position] and result.size == @page_size
 
   slot = u32.wrap(@entries[position])
-  proof page_is_inside(@contents, @entries.size, slot, @page_size)
   @contents.chunk(slot, @page_size)
 }
 

@@ -138,7 +138,6 @@ pub fn Blocks.open_next(edit self) -> Victim? {
   }
 
   block = @emptiest()
-  prove @pages_per_block < reserve_mark
   victim = Victim { block, live_pages: @live_pages(block) }
   (@open, @room, @reserve) = (@reserve, @pages_per_block, block)
   set_live(edit @live, @open, 0)
@@ -159,13 +158,8 @@ fn set_live(edit live: [u32], block: Size, pages: u32) {
   var node = live.size / 2 + block
   live[node] = pages
   while node > 1 {
-    invariant 1 <= node < live.size
     invariant every other in 1..count {
       other == node / 2 or live[other] == min(live[2 * other], live[2 * other + 1])
-    }
-
-    invariant every leaf in count..live.size {
-      live[leaf] == if leaf == count + block { pages } else { (old live)[leaf] }
     }
 
     decreases node
@@ -181,9 +175,10 @@ fn Blocks.emptiest(self) -> Size {
   claim result < @count
     and every block in 0..@count { @live[@count + result] <= @live[@count + block] }
 
-  prove every other in 1..@live.size { @live[1] <= @live[other] } by { root_is_least(@live, other) }
+  prove every other in 1..@live.size { @live[1] <= @live[other] }
   var node = 1
   while node < @count {
+    // It follows the root's value down to a leaf.
     invariant 1 <= node < 2 * @count and @live[node] == @live[1]
     decreases 2 * @count - node
 
@@ -191,12 +186,4 @@ fn Blocks.emptiest(self) -> Size {
   }
 
   node - @count
-}
-
-proof fn root_is_least(live: [u32], node: Int) {
-  require is_min_tree(live), live.size % 2 == 0, 1 <= node < live.size
-  decreases node
-  claim live[1] <= live[node]
-
-  if node > 1 { root_is_least(live, node / 2) }
 }

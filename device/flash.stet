@@ -191,7 +191,6 @@ fn Block.add_contents(edit self, pages: Batch, start: Size, count: Size) {
   )
   claim @tags == old @tags
 
-  proof batch.pages_fit_in_memory(pages, count)
   @contents.reserve(count * pages.page_size)
   for i in 0..count {
     invariant has_new_contents(
@@ -203,7 +202,6 @@ fn Block.add_contents(edit self, pages: Batch, start: Size, count: Size) {
     )
 
     page = pages.page(start + i)
-    proof batch.page_is_appended(@contents, used + i, page)
     @contents.extend(page)
   }
 }
@@ -232,7 +230,6 @@ inline fn Flash.label_at(self, page: u32) -> Label {
   block = @blocks[page / @pages_per_block]
   at = page % @pages_per_block
   tag = block.tags.get(at) else panic("an erased page is never read")
-  proof block_has_its_pages(@blocks, @pages_per_block, @page_size, page / @pages_per_block)
   Label {
     address: tag.address,
     first_page: Int(page) - tag.before,
@@ -247,7 +244,6 @@ pub fn Flash.erase(edit self, block: Size) {
 
   @blocks[block].tags.clear()
   @blocks[block].contents.clear()
-  proof block_is_erased(old @blocks, @blocks, @pages_per_block, @page_size, block, @label_reach)
   counter.add(edit @erases, 1)
 }
 

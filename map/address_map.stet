@@ -77,7 +77,6 @@ pub fn AddressMap.learn(edit self, run: [u32], first_page: u32) {
   last_page = u32(first_page + run.size - 1)
   var offsets = [u8(0); group_size], done = 0
   while done < run.size {
-    invariant 0 <= done <= run.size and @max_error == old @max_error and @capacity == old @capacity
     invariant every i in 0..done {
       is_laid_over((old self).predictions(run[i]), @predictions(run[i]), first_page + i, @max_error)
         and first_page <= @predictions(run[i])[0] <= last_page
@@ -87,7 +86,6 @@ pub fn AddressMap.learn(edit self, run: [u32], first_page: u32) {
       run[..done].has(address) or is_kept((old self).predictions(address), @predictions(address))
     }
 
-    invariant done == 0 or done == run.size or run[done - 1] / group_size < run[done] / group_size
     decreases run.size - done
 
     count = leading_offsets(run[done..], edit offsets)
@@ -106,7 +104,6 @@ inline fn leading_offsets(run: [u32], edit offsets: [u8; group_size]) -> Size {
 
   index = run[0] / group_size
   for count, address in run {
-    invariant every i in 0..count { i < group_size and run[i] == index * group_size + offsets[i] }
     invariant count == 0 or run[count - 1] >= run[0] + count - 1
 
     if address / group_size != index { return count }
@@ -140,8 +137,6 @@ fn AddressMap.learn_in_group(
   index = run[0] / group_size
   prove every address: u32 {
     if address / group_size == index and offsets.has(u8(address % group_size)) { run.has(address) }
-  } by {
-    if offsets.find(u8(address % group_size)) is some(i) { prove run[i] == address }
   }
 
   add_lines(edit @groups[index], offsets, first_page, last_page, @max_error)
@@ -167,16 +162,6 @@ fn add_lines(edit target: Group, offsets: [u8], first_page: u32, last_page: u32,
 
   var done = 0
   while done < offsets.size {
-    invariant 0 <= done <= offsets.size
-    invariant every i in 0..done {
-      is_laid_over(
-        (old target).predictions(offsets[i]),
-        target.predictions(offsets[i]),
-        first_page + i,
-        max_error,
-      ) and first_page <= target.predictions(offsets[i])[0] <= last_page
-    }
-
     invariant every offset: u8 {
       offsets[..done].has(offset) or target.predictions(offset) == (old target).predictions(offset)
     }

@@ -72,7 +72,6 @@ pub fn pack(set: Offsets, edit out: List<u8>) {
   last = set.last() else panic("a segment covers something")
   if stride_of(set, first, last) is some(stride) and stride <= max_number {
     out.extend(header(first, last, :stride, stride))
-    proof stride_reads_back(set, out[start..])
     return
   }
 
@@ -84,11 +83,9 @@ pub fn pack(set: Offsets, edit out: List<u8>) {
   if bitmap_size <= min(members_size, gaps_size) {
     out.extend(header(first, last, :bitmap, bitmap_size))
     out.extend(set.bitmap()[first / 8..last / 8 + 1])
-    proof bitmap_reads_back(set, out[start..])
   } else if members_size <= gaps_size {
     out.extend(header(first, last, :members, members_size))
     inner.append_to(edit out)
-    proof members_read_back(set, inner, out[start..])
   } else {
     out.extend(header(first, last, :gaps, gaps_size))
     edges.append_to(edit out)
@@ -190,7 +187,6 @@ fn stride_of(set: Offsets, first: u8, last: u8) -> u8? {
   if first == last { return 1 }
 
   span = last - first
-  proof count_is_within_span(set, first, last, 256)
   steps = u8(set.count() - 1)
   if span % steps == 0 and set == every_nth(first, last, span / steps) {
     span / steps
@@ -214,7 +210,6 @@ fn every_nth(first: u8, last: u8, stride: u8) -> Offsets {
         == (is_on_stride(offset, first, last, stride) and offset < first + step * stride)
     }
 
-    proof next_on_stride(first, last, stride, step)
     set.add(u8(first + step * stride))
   }
 

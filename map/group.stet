@@ -128,6 +128,8 @@ pub fn Group.flatten(edit self) {
   var rest = @bytes[@segments_start()..]
   while not rest.is_empty() {
     invariant are_segments(rest) and are_segments(kept)
+
+    // A hidden offset has just its top prediction, in one of three places. Any other's is to come.
     invariant every offset: u8 {
       so_far =
         @point_prediction(offset) + pages_for(new_points, offset) + predictions_in(kept, offset)
@@ -138,20 +140,14 @@ pub fn Group.flatten(edit self) {
 
     decreases rest.size
 
-    proof first_segment(rest)
     segment = rest[..segment_size(rest)]
     rest = rest[segment.size..]
     keep_visible(segment, edit hidden, edit kept, edit new_points)
   }
 
-  spec before = @bytes
   @bytes.truncate(@segments_start())
-  proof points_ignore_segments(before, @bytes, @point_count)
   @put_points(new_points)
-  spec points = @bytes
   @bytes.extend(kept)
-  proof points_ignore_segments(points, @bytes, @point_count)
-  prove segment_bytes(@bytes, @point_count) == kept
   @bytes.shrink_to_fit()
   @pages_since_flatten = 0
 }
@@ -210,10 +206,8 @@ pub fn Group.each_segment(self, visit: fn(Line, Offsets)) {
 
   var rest = @bytes[@segments_start()..]
   while not rest.is_empty() {
-    invariant are_segments(rest)
     decreases rest.size
 
-    proof first_segment(rest)
     visit(unpack_line(rest), cover.unpack(rest[line_size..]))
     rest = rest[segment_size(rest)..]
   }
@@ -259,16 +253,7 @@ fn Group.put_points(edit self, points: [(u8, u32)]) {
     if pages.size <= 1 { @point_prediction(offset) == pages }
   }
 
-  for done, point in points {
-    invariant segment_bytes(@bytes, @point_count) == segment_bytes(old @bytes, old @point_count)
-    invariant every offset: u8 {
-      pages = (old self).point_prediction(offset) + pages_for(points[..done], offset)
-      if pages.size <= 1 { @point_prediction(offset) == pages }
-    }
-
-    prove points[..done + 1][..done] == points[..done]
-    @put_point(point.0, point.1)
-  }
+  for point in points { @put_point(point.0, point.1) }
 }
 
 fn Group.remove_points(edit self, covered: Offsets) {
@@ -281,8 +266,6 @@ fn Group.remove_points(edit self, covered: Offsets) {
   if not @point_offsets().any(offset => covered.has(offset)) { return }
 
   for point in reverse 0..@point_count {
-    invariant point <= @point_count
-    invariant segment_bytes(@bytes, @point_count) == segment_bytes(old @bytes, old @point_count)
     invariant every i in point..@point_count {
       not covered.has(offset_bytes(@bytes, @point_count)[i])
     }
@@ -310,7 +293,6 @@ fn Group.remove_point(edit self, point: Size) {
   page_position = @page_position(point)
   @bytes.remove(@offsets_start() + point)
   @bytes.remove_range(page_position, page_position + page_number_size)
-  proof point_is_removed(old @bytes, @bytes, @point_count, point)
   @point_count -= 1
 }
 

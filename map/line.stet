@@ -38,7 +38,6 @@ pub fn fit(offsets: [u8], first_page: u32, last_page: u32, max_error: u8) -> Fit
   origin = offsets[0]
   var low: Slope = 1, high: Slope = 256, count = 1
   while count < offsets.size {
-    invariant every i in 0..count { offsets[i] >= origin }
     invariant every i in 0..count { (offsets[i] - origin) * low >= (i - max_error) * 256 - 128 }
     invariant every i in 0..count {
       (offsets[i] - origin) * high <= min(i + max_error, last_page - first_page) * 256 + 127

@@ -139,6 +139,7 @@ pub fn Offsets.append_to(self, edit out: List<u8>) {
     var word = @words[i]
     spec var passed = 0
     while word != 0 {
+      // The word has lost its lowest `passed` bits, and those members have been appended.
       invariant 0 <= passed <= 64 and word == @words[i] & bits_from(passed)
       invariant out == old out + @members_below(i * 64 + passed)
       decreases word

@@ -66,20 +66,7 @@ spec fn owners_of(guesses: [Int?], pages_per_block: PageCount) -> [Int] {
 
 spec fn Store.owners(self) -> [Int] { owners_of(guesses_of(@map), @blocks.pages_per_block) }
 
-// A label has no address twice, so a page that it lists with an address is the one that it finds.
-proof fn only_one_is_listed(
-  pages: [Page?],
-  pages_per_block: PageCount,
-  reach: u8,
-  number: Int,
-  home: Int,
-  address: Int,
-) {
-  require flash.labels_agree(pages, pages_per_block, reach)
-  require lists(pages, number, home), has_address(pages, home, address)
-  claim listed_at(pages, number, address) == home
-}
-
+// The page that a label leads to is near it, in the same block, and the only one with that address.
 proof fn home_lists_itself(
   pages: [Page?],
   pages_per_block: PageCount,
@@ -96,26 +83,6 @@ proof fn home_lists_itself(
       and every other in 0..pages.size {
         if lists(pages, number, other) and has_address(pages, other, address) { other == home }
       }
-  }
-
-  if listed_at(pages, number, address) is some(home) {
-    only_one_is_listed(pages, pages_per_block, reach, home, home, address)
-  }
-}
-
-pub proof fn guess_is_near_home(store: Store, address: u32) {
-  claim if store.guess(address) is some(guess) {
-    store.home(address) is some(home) and (guess - home).abs() <= store.map.max_error
-  }
-
-  if store.guess(address) is some(guess) {
-    home_lists_itself(
-      store.flash.pages(),
-      store.flash.pages_per_block,
-      store.flash.label_reach,
-      guess,
-      address,
-    )
   }
 }
 
@@ -165,11 +132,7 @@ proof fn run_is_in_block(
 
   claim first_page + size <= count * pages_per_block
   claim first_page / pages_per_block == block and first_page % pages_per_block == first_page - start
-  claim every number in first_page..first_page + size { number / pages_per_block == block } by {
-    flash.block_is_a_range(block, pages_per_block, number)
-  }
-
-  flash.block_is_a_range(block, pages_per_block, first_page)
+  claim every number in first_page..first_page + size { number / pages_per_block == block }
 }
 
 // The run's labels reach as far as the error, so each new guess lists its address's new page.
@@ -192,24 +155,6 @@ proof fn new_run_is_found(
   claim every address: u32 {
     run.has(address)
       or stored_in(after, guesses, address) == stored_in(before, old_guesses, address)
-  }
-
-  prove every i, address in run {
-    guesses[address] is some(guess) and listed_at(after, guess, address) == first_page + i
-  } by {
-    if guesses[address] is some(guess) {
-      only_one_is_listed(after, pages_per_block, max_error, guess, first_page + i, address)
-    }
-  }
-
-  prove every address in 0..guesses.size {
-    if old_guesses[address] is some(guess) {
-      listed_at(after, guess, address) == listed_at(before, guess, address)
-    }
-  } by {
-    if old_guesses[address] is some(guess) and listed_at(before, guess, address) is some(home) {
-      only_one_is_listed(after, pages_per_block, max_error, guess, home, address)
-    }
   }
 }
 
@@ -255,9 +200,6 @@ proof fn one_more_moves(owners: [Int], run: [u32], done: Int, to: Int) {
     after.count_of(block)
       == before.count_of(block) - Int(block == owners[run[done]]) + Int(block == to)
   }
-
-  prove before[run[done]] == owners[run[done]]
-  prove after == before.with_item_at(run[done], to)
 }
 
 proof fn counts_move(owners: [Int], run: [u32], from: Int, to: Int) {
@@ -270,13 +212,7 @@ proof fn counts_move(owners: [Int], run: [u32], from: Int, to: Int) {
         + if block == to { run.size } else { 0 }
   }
 
-  if run.size > 0 {
-    counts_move(owners, run[..run.size - 1], from, to)
-    one_more_moves(owners, run, run.size - 1, to)
-    prove run[..run.size] == run
-  } else {
-    prove reassigned(owners, run, to) == owners
-  }
+  if run.size > 0 { counts_move(owners, run[..run.size - 1], from, to) }
 }
 
 // There are fewer addresses than pages outside the reserve, so the emptiest block isn't full.
@@ -296,21 +232,12 @@ proof fn some_block_has_a_stale_page(
 
 spec fn count_below(owners: [Int], end: Int) -> Int { owners.count(owner => 0 <= owner < end) }
 
-proof fn count_below_grows(owners: [Int], block: Int) {
-  require block >= 0
-  decreases owners.size
-  claim count_below(owners, block + 1) == count_below(owners, block) + owners.count_of(block)
-}
-
 proof fn full_blocks_add_up(owners: [Int], end: Size, reserve: Size, least: Size) {
   require every block in 0..end { block == reserve or least <= owners.count_of(block) }
   decreases end
   claim count_below(owners, end) >= (end - Int(reserve < end)) * least
 
-  if end > 0 {
-    full_blocks_add_up(owners, end - 1, reserve, least)
-    count_below_grows(owners, end - 1)
-  }
+  if end > 0 { full_blocks_add_up(owners, end - 1, reserve, least) }
 }
 
 // Reclaiming a block
@@ -354,11 +281,6 @@ proof fn owner_has_home(
     (owners_of(guesses, pages_per_block)[address] == block)
       == (home_in(pages, guesses, address) is some(home)
         and start <= home < start + pages_per_block)
-  } by {
-    if guesses[address] is some(guess) and listed_at(pages, guess, address) is some(home) {
-      home_lists_itself(pages, pages_per_block, reach, guess, address)
-      flash.block_is_a_range(block, pages_per_block, home)
-    }
   }
 }
 
@@ -377,8 +299,6 @@ proof fn homes_are_in_block(
   require has_homes(found, pages, guesses, start, end), end <= start + pages_per_block
 
   claim every address in found { owners_of(guesses, pages_per_block).get(address) == block }
-
-  owner_has_home(pages, guesses, block, pages_per_block, reach)
 }
 
 // If some live pages haven't been found, the search hasn't reached the end of the block.
@@ -403,12 +323,7 @@ proof fn more_are_live(
   claim end < start + pages_per_block
 
   owner_has_home(pages, guesses, block, pages_per_block, reach)
-  homes_are_in_block(found, pages, guesses, block, end, pages_per_block, reach)
   counts_move(owners, found, block, no_block)
-  prove reassigned(owners, found, no_block).has(block)
-  if reassigned(owners, found, no_block).find(block) is some(address) {
-    prove not found.has(u32(address)) and owners[address] == block
-  }
 }
 
 // A page's label lists its address's guess exactly when the page is that address's newest.
@@ -426,10 +341,6 @@ proof fn live_page_is_home(
     page.address < guesses.size
       and guesses[page.address] is some(guess)
       and (page.first <= guess <= page.last) == (home_in(pages, guesses, page.address) == number)
-  }
-
-  if pages[number] is some(page) and guesses[page.address] is some(guess) {
-    home_lists_itself(pages, pages_per_block, reach, guess, page.address)
   }
 }
 
@@ -459,8 +370,6 @@ proof fn erase_loses_nothing(
   } by {
     if guesses[address] is some(guess) and listed_at(before, guess, address) is some(home) {
       prove owners_of(guesses, pages_per_block)[address] != block
-      home_lists_itself(before, pages_per_block, reach, guess, address)
-      only_one_is_listed(after, pages_per_block, reach, guess, home, address)
     }
   }
 }

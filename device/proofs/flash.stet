@@ -55,15 +55,6 @@ spec fn has_new_contents(
   }
 }
 
-// A block's pages have consecutive numbers.
-pub proof fn block_is_a_range(block: Int, pages_per_block: PageCount, number: Int) {
-  require block >= 0, number >= 0
-
-  spec start = block * pages_per_block
-  claim (number / pages_per_block == block) == (start <= number < start + pages_per_block)
-  claim if number / pages_per_block == block { number % pages_per_block == number - start }
-}
-
 proof fn block_has_its_pages(
   blocks: [Block],
   pages_per_block: PageCount,
@@ -77,8 +68,6 @@ proof fn block_has_its_pages(
   claim 0 <= start and start + pages_per_block <= pages.size
   claim every number in start..start + pages_per_block {
     pages[number] == page_of(blocks[index], number - start, number, page_size)
-  } by {
-    block_is_a_range(index, pages_per_block, number)
   }
 }
 
@@ -88,8 +77,6 @@ pub proof fn full_block_is_programmed(source: Flash, block: Int) {
   spec start = block * source.pages_per_block
   claim 0 <= start and start + source.pages_per_block <= source.pages().size <= 1 << 32
   claim every number in start..start + source.pages_per_block { source.pages()[number] is not none }
-
-  block_has_its_pages(source.blocks, source.pages_per_block, source.page_size, block)
 }
 
 proof fn run_is_programmed(
@@ -121,72 +108,4 @@ proof fn run_is_programmed(
   claim labels_agree(new_pages, pages_per_block, reach)
 
   block_has_its_pages(before, pages_per_block, page_size, index)
-  block_has_its_pages(after, pages_per_block, page_size, index)
-  start = index * pages_per_block
-  prove first_page == start + used
-  prove every number in 0..new_pages.size {
-    (number / pages_per_block == index) == (start <= number < start + pages_per_block)
-  } by {
-    block_is_a_range(index, pages_per_block, number)
-  }
-
-  prove every number in 0..new_pages.size {
-    start <= number < start + pages_per_block or new_pages[number] == old_pages[number]
-  }
-
-  prove has_new_run(old_pages, new_pages, first_page, run, contents, reach)
-  new_labels_agree(old_pages, new_pages, pages_per_block, first_page, run, contents, reach)
-}
-
-proof fn new_labels_agree(
-  before: [Page?],
-  after: [Page?],
-  pages_per_block: PageCount,
-  first_page: Int,
-  run: [u32],
-  contents: [[u8]],
-  reach: u8,
-) {
-  require has_new_run(before, after, first_page, run, contents, reach), ascends(run)
-  require every number in first_page..first_page + run.size {
-    number / pages_per_block == first_page / pages_per_block
-  }
-
-  require labels_agree(before, pages_per_block, reach)
-  claim labels_agree(after, pages_per_block, reach)
-}
-
-proof fn block_is_erased(
-  before: [Block],
-  after: [Block],
-  pages_per_block: PageCount,
-  page_size: PageSize,
-  index: Int,
-  reach: u8,
-) {
-  spec old_pages = pages_of(before, pages_per_block, page_size)
-  spec new_pages = pages_of(after, pages_per_block, page_size)
-
-  require 0 <= index < before.size,
-    after.size == before.size,
-    after == before.with_item_at(index, after[index])
-  require after[index].tags.size == 0, labels_agree(old_pages, pages_per_block, reach)
-
-  claim has_erased(old_pages, new_pages, index, pages_per_block)
-  claim labels_agree(new_pages, pages_per_block, reach)
-
-  prove has_erased(old_pages, new_pages, index, pages_per_block)
-  remaining_labels_agree(old_pages, new_pages, pages_per_block, index, reach)
-}
-
-proof fn remaining_labels_agree(
-  before: [Page?],
-  after: [Page?],
-  pages_per_block: PageCount,
-  block: Int,
-  reach: u8,
-) {
-  require has_erased(before, after, block, pages_per_block),
-    labels_agree(before, pages_per_block, reach)
-  claim labels_agree(after, pages_per_block, reach)
 }

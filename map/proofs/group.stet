@@ -81,9 +81,6 @@ proof fn one_segment(segment: [u8]) {
   claim every offset: u8 {
     predictions_in(segment, offset) == prediction_of(segment, offset)
   }
-
-  prove first_size(segment) == segment.size
-  prove segment[..segment.size] == segment
 }
 
 proof fn segments_join(upper: [u8], lower: [u8]) {
@@ -97,13 +94,7 @@ proof fn segments_join(upper: [u8], lower: [u8]) {
 
   if upper.size > 0 {
     size = first_size(upper)
-    first_segment(upper)
     segments_join(upper[size..], lower)
-    prove first_size(upper + lower) == size
-    prove (upper + lower)[..size] == upper[..size]
-    prove (upper + lower)[size..] == upper[size..] + lower
-  } else {
-    prove upper + lower == lower
   }
 }
 
@@ -182,34 +173,5 @@ proof fn point_is_added(before: [u8], after: [u8], count: Int, point: [u8]) {
       == if offset == point[4] { [number_at(point, 0)] } else { point_in(before, count, offset) }
   }
 
-  prove offset_bytes(after, count + 1) == [point[4]] + offset_bytes(before, count)
-  prove has_no_repeats(offset_bytes(after, count + 1))
-  prove every i in 0..count {
-    page_of_point(after, count + 1, i + 1) == page_of_point(before, count, i)
-  }
-
   pigeonhole_in_range(offset_bytes(after, count + 1), offset => Int(offset), 0, 256)
-}
-
-proof fn point_is_removed(before: [u8], after: [u8], count: Int, point: Int) {
-  spec at = (count - point - 1) * page_number_size
-
-  require 0 <= point < count, count * point_size <= before.size
-  require has_no_repeats(offset_bytes(before, count))
-  require after
-    == before[..at] + before.without(count * page_number_size + point)[at + page_number_size..]
-
-  claim offset_bytes(after, count - 1) == offset_bytes(before, count).without(point)
-  claim has_no_repeats(offset_bytes(after, count - 1))
-  claim segment_bytes(after, count - 1) == segment_bytes(before, count)
-  claim every offset: u8 {
-    offset == offset_bytes(before, count)[point]
-      or point_in(after, count - 1, offset) == point_in(before, count, offset)
-  }
-
-  prove offset_bytes(after, count - 1) == offset_bytes(before, count).without(point)
-  prove every i in 0..count - 1 {
-    page_of_point(after, count - 1, i)
-      == page_of_point(before, count, if i < point { i } else { i + 1 })
-  }
 }

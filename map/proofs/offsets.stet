@@ -3,9 +3,7 @@ part of offsets
 proof fn one_more_bit(word: u64, n: Int) {
   require 0 <= n < 64
   claim (word & ~bits_from(n + 1)).count_ones()
-      == (word & ~bits_from(n)).count_ones() + Int(has_bit(word, n)) by {
-    cases n
-  }
+    == (word & ~bits_from(n)).count_ones() + Int(has_bit(word, n))
 }
 
 proof fn word_counts_its_members(set: Offsets, i: Int, bits: Int) {
