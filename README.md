@@ -69,16 +69,25 @@ bench/main.stet writes twice a drive's capacity, and then reads at random. These
 | Single pages at random | 149.4 MB | 0.9x | 427 ns | 465 ns |
 
 ## What's proved
-- A read takes at most two flash reads, and none if it finds nothing.
-- A fitted line is within the chosen error for every address that it was fitted to, and never points outside the pages that were written along with it.
-- A read or a write is refused only for a bad address or page size, and a refused call changes nothing.
+For any options, and any order of writes, reads, flushes and compactions:
+- **A read returns the newest page that was written to its address,** whatever was flushed, compacted or moved since. An address that was never written reads as none.
+- **A read takes at most two flash reads,** one at most with an error of 0, and none if it finds nothing.
+- **The guess that a read starts from is within the error in your options,** and the label at that page lists the right one.
+- A new segment covers only the addresses that were just written, and is within the error for each of them, as it's packed in the map. After that it can lose addresses, but never gains one or changes a prediction.
+- After `compact`, no segment lies over another. It changes no guess, and leaves the buffer and the flash alone.
+- A read or a write is refused only for a bad address or page size, and a refused call changes nothing. So a write always finds room. `Drive(options)` is refused only if it would need more than 2^32 flash pages.
+- Making a drive, `write`, `read`, `read_into`, `flush` and `compact` always end, and don't panic unless a count of reads, writes or erases passes 2^63.
+- A report's `reads` counts exactly the reads that went to flash, and `extra_reads` those that went twice.
 
-These hold for calls that return. That no call panics is only tested.
+The claims are in flashmap.stet, where `Drive.contents` stands for what an address holds. The one about new segments is on `AddressMap.learn`, with those on `compact` and `Group.flatten`.
 
-**Checked on every read:** a flash page is returned only if its own label has the address that was asked for. If the labels don't lead to one, the read panics.
+**Where the proofs stop.** They don't cover running out of memory, or how long a call takes. They take the claims of Stet's own libraries as given, such as its sort. A flash read is a call of the simulated flash's `read_page`, and that flash never fails or loses power.
 
-**Only tested,** against plain tables, on generated workloads and drive shapes:
-- A read returns the newest version, and an unwritten address reads as none.
-- Segments keep to the error once they're packed, layered and compacted, and none overlap after a compaction.
-- Reclaiming blocks loses nothing, and always finds room.
-- The figures in a report.
+**Only tested:**
+- The other figures in a report, including the map's size, `overlaps` and `moved_pages`, and that the map holds no spare memory beyond that size.
+- That the map is small: a regular stride takes one line, a larger error takes fewer, and a cover takes its shortest form.
+- That a drive flushes at exactly `buffer_pages`, compacts at `compact_after` and has the flash that `spare_percent` asks for.
+- That a read of a buffered address takes no flash read.
+- `compare_errors` and `format_reports`, and that `report` doesn't panic.
+
+Tests also compare drives of many shapes with a plain table, on generated workloads. No rule rests on a check at run time, since the `panic` calls that remain in the code are proved unreachable from the calls above.
