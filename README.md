@@ -73,13 +73,13 @@ For any options, and any order of writes, reads, flushes and compactions:
 - **A read returns the newest page that was written to its address,** whatever was flushed, compacted or moved since. An address that was never written reads as none.
 - **A read takes at most two flash reads,** one at most with an error of 0, and none if it finds nothing.
 - **The guess that a read starts from is within the error in your options,** and the label at that page lists the right one.
-- A new segment covers only the addresses that were just written, and is within the error for each of them, as it's packed in the map. After that it can lose addresses, but never gains one or changes a prediction.
+- A new segment covers only the addresses that were just written, and is within the error for each of them, as it's packed in the map. Later writes and compactions can hide or drop a prediction, but never change one.
 - After `compact`, no segment lies over another. It changes no guess, and leaves the buffer and the flash alone.
 - A read or a write is refused only for a bad address or page size, and a refused call changes nothing. So a write always finds room. `Drive(options)` is refused only if it would need more than 2^32 flash pages.
-- Making a drive, `write`, `read`, `read_into`, `flush` and `compact` always end, and don't panic unless a count of reads, writes or erases passes 2^63.
+- Making a drive, `write`, `read`, `read_into`, `flush` and `compact` always end, and don't panic unless a count of reads, writes or erases passes 2^63. `read_into` doesn't allocate.
 - A report's `reads` counts exactly the reads that went to flash, and `extra_reads` those that went twice.
 
-The claims are in flashmap.stet, where `Drive.contents` stands for what an address holds. The one about new segments is on `AddressMap.learn`, with those on `compact` and `Group.flatten`.
+The claims are in flashmap.stet, where `Drive.contents` stands for what an address holds. The one about new segments is on `AddressMap.learn`, with those on `compact` and `Group.flatten`. In a project that uses the package, the first `stet prove` checks some of them again, which takes about half a minute.
 
 **Where the proofs stop.** They don't cover running out of memory, or how long a call takes. They take the claims of Stet's own libraries as given, such as its sort. A flash read is a call of the simulated flash's `read_page`, and that flash never fails or loses power.
 
@@ -90,4 +90,4 @@ The claims are in flashmap.stet, where `Drive.contents` stands for what an addre
 - That a read of a buffered address takes no flash read.
 - `compare_errors` and `format_reports`, and that `report` doesn't panic.
 
-Tests also compare drives of many shapes with a plain table, on generated workloads. No rule rests on a check at run time, since the `panic` calls that remain in the code are proved unreachable from the calls above.
+Tests also compare drives of many shapes with a plain table, on generated workloads. No rule rests on a check at run time, since the `panic` calls that remain in the code are proved unreachable.

@@ -148,6 +148,7 @@ pub fn Drive.read(edit self, address: Int) -> List<u8>? fails Problem {
 // as it was.
 pub fn Drive.read_into(edit self, address: Int, edit page: [u8]) -> Bool fails Problem {
   claim never panics except [counter.add]
+  claim never allocates
   claim terminates
   claim succeeds == (0 <= address < @options.capacity and page.size == @options.page_size)
   claim if succeeds {
