@@ -126,6 +126,12 @@ test "a drive's guesses use all of the error in its options, and no more" {
   expect drive.report().label_bytes == 8 * Int(max_error) + 6
 }
 
+test "a report asks for no more label room than a block's pages can fill" {
+  (pages_per_block, max_error, listed) = each<(PageCount, u8, Int)>((16, 16, 16), (256, 255, 256))
+  drive = Drive(Options { capacity: 4096, page_size: 1, pages_per_block, max_error })
+  expect drive.report().label_bytes == listed * 4 + 2
+}
+
 test "a larger error trades extra reads for a smaller map" {
   var second_reads = List<Int>()
   reports = compare_errors(Options { capacity: 4096, page_size: 1 }, [0, 1, 8], (edit drive) => {
