@@ -1,7 +1,7 @@
 // Each page holds the run's number and its own position in the run.
 fn Flash.program_run(edit self, first_page: u32, run: [u32], number: u8) {
   var pages = Batch(2)
-  for i, address in run { pages.push(address, [number, u8(i)]) }
+  for i, address in run { pages.push(address, [number, u8.wrap(i)]) }
   @program(first_page, run, pages, 0)
 }
 
@@ -33,6 +33,23 @@ test "a label stops at the ends of its run" {
   expect flash.read_page(14, (_, label) => label.find(7)) == 13
   expect flash.read_page(13, (_, label) => label.find(6)) is none
   expect flash.read_page(12, (_, label) => label.find(9)) is none
+}
+
+type BlockPages = Int where 1 <= it <= 600
+
+test "the room for a label is that of the largest one that a block can hold" (
+  pages_per_block: BlockPages,
+  label_reach: u8,
+) {
+  var flash = Flash(1, pages_per_block, 2, label_reach)
+  flash.program_run(0, List.filled_by(pages_per_block, address => u32(address)), 1)
+
+  // Each address takes four bytes, and the count for each side takes one.
+  sizes = List.filled_by(pages_per_block, page => {
+    flash.read_page(u32(page), (_, label) => label.neighbors.size * 4 + 2)
+  })
+
+  expect sizes.max() == flash.label_size()
 }
 
 test "an erased block is programmed from its start" {
