@@ -248,7 +248,8 @@ pub fn Flash.erase(edit self, block: Size) {
 }
 
 // The bytes that a label would take beside a real page: its addresses, and a count for each side.
-pub fn Flash.label_size(self) -> Int { (2 * Int(@label_reach) + 1) * 4 + 2 }
+// It lists only pages of its own block, however far it could reach.
+pub fn Flash.label_size(self) -> Int { min(2 * Int(@label_reach) + 1, @pages_per_block) * 4 + 2 }
 
 // This is the label that's beside a page.
 pub spec fn Label.is_label_of(self, pages: [Page?], number: Int) -> Bool {
