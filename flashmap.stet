@@ -54,6 +54,8 @@ pub type Drive { pub readonly options: Options, buffer: WriteBuffer, store: Stor
   claim @store.map.capacity == @options.capacity and @store.map.max_error == @options.max_error
   claim @store.flash.page_size == @options.page_size
     and @buffer.batch.page_size == @options.page_size
+  claim @store.flash.pages_per_block == @options.pages_per_block
+    and @store.flash.pages().size == flash_pages_for(@options)
   claim @store.is_settled()
   claim @buffer.count() < @options.buffer_pages
   claim every address in @buffer.batch.addresses() { address < @options.capacity }

@@ -64,6 +64,8 @@ pub fn Store.new(
   proved require map.capacity < (block_count - 1) * pages_per_block
   proved require every address: u32 { map.predictions(address) == [] }
   claim identical(result.map, map) and result.flash.page_size == page_size and result.is_settled()
+  claim result.flash.pages_per_block == pages_per_block
+    and result.flash.pages().size == block_count * pages_per_block
   claim every address: u32 { result.stored(address) is none }
 
   Store {
