@@ -80,6 +80,13 @@ pub spec fn Drive.contents(self, address: Int) -> [u8]? {
   @buffer.batch.page_for(u32(address)) else @store.stored(u32(address))
 }
 
+// A read goes to flash only for a page that's there, and goes twice only if the map's guess misses.
+spec fn Drive.flash_reads_for(self, address: u32) -> Int {
+  if @buffer.batch.page_for(address) is not none { return 0 }
+  guess = @store.guess(address) else return 0
+  if @store.home(address) == guess { 1 } else { 2 }
+}
+
 // On any drive, the guess that a read starts from is within the chosen error of the page that it
 // returns, and the label at the guess lists that page.
 pub proof fn guesses_keep_to_the_error(drive: Drive, address: u32) {
@@ -137,6 +144,10 @@ pub fn Drive.read(edit self, address: Int) -> List<u8>? fails Problem {
   claim terminates
   claim succeeds == (0 <= address < @options.capacity)
   claim if succeeds { result == @contents(address) }
+  claim if succeeds {
+    @flash_reads() == (old self).flash_reads() + (old self).flash_reads_for(u32(address))
+  }
+
   claim @flash_reads() <= (old self).flash_reads() + 2
   claim if @options.max_error == 0 { @flash_reads() <= (old self).flash_reads() + 1 }
   claim if fails or result is none { @flash_reads() == (old self).flash_reads() }
@@ -155,6 +166,10 @@ pub fn Drive.read_into(edit self, address: Int, edit page: [u8]) -> Bool fails P
   claim succeeds == (0 <= address < @options.capacity and page.size == @options.page_size)
   claim if succeeds {
     @contents(address) == if result { page } else { none }
+  }
+
+  claim if succeeds {
+    @flash_reads() == (old self).flash_reads() + (old self).flash_reads_for(u32(address))
   }
 
   claim @flash_reads() <= (old self).flash_reads() + 2

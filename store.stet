@@ -86,6 +86,7 @@ pub fn Store.read_into(edit self, address: u32, edit out: [u8]) -> Bool {
   claim @flash.reads <= old @flash.reads + 2
   claim if not result { @flash.reads == old @flash.reads and out == old out }
   claim @reads == old @reads + Int(result)
+  claim @extra_reads == old @extra_reads + Int(@home(address) != @guess(address))
   claim @extra_reads - old @extra_reads == @flash.reads - old @flash.reads - Int(result)
 
   guess = @map.guess(address) else return false
