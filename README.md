@@ -71,11 +71,12 @@ bench/main.stet writes twice a drive's capacity, and then reads at random. These
 ## What's proved
 For any options, and any order of writes, reads, flushes and compactions:
 - **A read returns the newest page that was written to its address,** whatever was flushed, compacted or moved since. An address that was never written reads as none.
-- **A read takes at most two flash reads,** one at most with an error of 0, and none if it finds nothing.
+- **A read takes at most two flash reads.** It takes the second only if the map's guess misses, which never happens with an error of 0. It takes none if the address is buffered or was never written.
 - **The guess that a read starts from is within the error in your options,** and the label at that page lists the right one.
 - A new segment covers only the addresses that were just written, and is within the error for each of them, as it's packed in the map. Later writes and compactions can hide or drop a prediction, but never change one.
 - After `compact`, no segment lies over another. It changes no guess, and leaves the buffer and the flash alone.
-- A read or a write is refused only for a bad address or page size, and a refused call changes nothing. So a write always finds room. `Drive(options)` is refused only if it would need more than 2^32 flash pages.
+- A read or a write is refused only for a bad address or page size, and a refused call changes nothing. So a write always finds room.
+- A drive has the flash that its options ask for, and `Drive(options)` is refused only if that's more than 2^32 pages.
 - Making a drive, `write`, `read`, `read_into`, `flush` and `compact` always end, and don't panic unless a count of reads, writes or erases passes 2^63. `read_into` doesn't allocate.
 - A report's `reads` counts exactly the reads that went to flash, and `extra_reads` those that went twice.
 
@@ -84,10 +85,9 @@ The claims are in flashmap.stet, where `Drive.contents` stands for what an addre
 **Where the proofs stop.** They don't cover running out of memory, or how long a call takes. They take the claims of Stet's own libraries as given, such as its sort. A flash read is a call of the simulated flash's `read_page`, and that flash never fails or loses power.
 
 **Only tested:**
-- The other figures in a report, including the map's size, `overlaps` and `moved_pages`, and that the map holds no spare memory beyond that size.
-- That the map is small: a regular stride takes one line, a larger error takes fewer, and a cover takes its shortest form.
-- That a drive flushes at exactly `buffer_pages`, compacts at `compact_after` and has the flash that `spare_percent` asks for.
-- That a read of a buffered address takes no flash read.
+- The other figures in a report, including the map's size, `label_bytes`, `overlaps` and `moved_pages`, and that the map's lists hold no spare capacity.
+- That the map is small: a regular stride takes one line, a larger error lets a line reach further, and a segment's set of addresses is packed in its shortest form.
+- That a drive flushes at exactly `buffer_pages`, and compacts at `compact_after`.
 - `compare_errors` and `format_reports`, and that `report` doesn't panic.
 
 Tests also compare drives of many shapes with a plain table, on generated workloads. No rule rests on a check at run time, since the `panic` calls that remain in the code are proved unreachable.
