@@ -42,7 +42,7 @@ error  segments  map bytes  smaller  extra reads  label bytes
 | `drive.compact()` | Flattens the whole map. Parts of it are also flattened as they're written, unless `compact_after` is none. |
 | `drive.report()` | Gives the map's size, the extra reads and the other counts in report.stet. |
 | `drive.flash_reads()` | Counts every flash read so far. |
-| `compare_errors(options, errors, workload)` | Runs your workload on a new drive for each error, and returns the reports. |
+| `compare_errors(options, errors, workload)` | Runs your workload on a new drive for each error, and returns the reports. It doesn't flush for you. |
 | `format_reports(reports)` | Sets reports out as a table. |
 
 A call fails, and changes nothing, if its address isn't on the drive or its page is the wrong size. The flash can have up to 2^32 pages. Blocks are reclaimed as needed, so a drive never fills up.
@@ -67,6 +67,13 @@ bench/main.stet writes twice a drive's capacity, and then reads at random. These
 | In order | 5.4 MB | 25.0x | 30 ns | 170 ns |
 | Extents of 32 pages at random | 22.6 MB | 5.9x | 108 ns | 441 ns |
 | Single pages at random | 149.4 MB | 0.9x | 427 ns | 465 ns |
+
+Some results can surprise you:
+- **A report leaves out buffered writes, so flush first.** A drive with fewer addresses than `buffer_pages` (2,048 by default) never flushes by itself, and reports an empty map however much you write.
+- **A larger error can give a larger map,** as well as extra reads. One line over two regular strides needs a bitmap of its addresses, where two exact lines need none. One such pattern is 18.4x smaller at an error of 0, and 14.7x at 4.
+- **With `compact_after: none`, reads and writes get slower until you call `compact`,** so twice the workload takes up to four times as long. Four million writes and reads on 65,536 addresses took 73 s, against 2 s by default.
+- **With very little spare flash, even writes in order move many pages.** With one spare page, each write moves almost a whole block.
+- **The map's size leaves out the allocator's overhead.** That adds about 20% for writes in order and 40% for scattered ones. A map that has shrunk keeps more: one that fell from 149 MB to 5.4 MB still held 34 MB.
 
 ## What's proved
 For any options, and any order of writes, reads, flushes and compactions:
