@@ -156,6 +156,43 @@ test "a larger error trades extra reads for a smaller map" {
   expect reports[0].map_bytes > reports[1].map_bytes > reports[2].map_bytes
 }
 
+test "a comparison covers a workload that never fills the buffer" {
+  reports = compare_errors(Options { capacity: 2000, page_size: 1 }, [0, 4], (edit drive) => {
+    for n in 0..100_000 { drive.write(n % 2000, "x") }
+  })
+
+  expect reports.size == 2
+  for row in reports {
+    expect row.mapped_addresses == 2000 and row.flash_writes == 2000
+    expect row.segments == 8 and row.map_bytes == 328 and row.shrink_factor().to_fixed(1) == "24.4"
+  }
+}
+
+test "a comparison covers the writes after the last full buffer, and doesn't compact them" {
+  reports = compare_errors(Options { capacity: 65_536, page_size: 1 }, [4], (edit drive) => {
+    for address in 0..65_536 { drive.write(address, "x") }
+    for address in 0..65_536 by 256 { drive.write(address, "x") }
+  })
+
+  expect reports
+    is [Report { segments: 512, overlaps: 256, map_bytes: 11_776, flash_writes: 65_792, .. }]
+}
+
+test "a comparison covers buffered writes, but counts no read that the buffer served" {
+  reports = compare_errors(Options { capacity: 100, page_size: 1 }, [4], (edit drive) => {
+    for address in 0..10 { drive.write(address, "x") }
+    for address in 0..10 { _ = drive.read(address) }
+  })
+
+  expect reports
+    is [Report { mapped_addresses: 10, segments: 1, map_bytes: 41, flash_writes: 10, reads: 0, .. }]
+}
+
+test "a comparison of a workload that does nothing reports an empty drive" {
+  reports = compare_errors(Options { capacity: 100, page_size: 1 }, [4], (edit _) => {})
+  expect reports is [Report { segments: 0, map_bytes: 32, flash_writes: 0, .. }]
+}
+
 data BadTrace {}
 
 test "a workload's own failure ends a comparison" {
