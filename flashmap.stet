@@ -239,6 +239,9 @@ pub fn compare_errors<E>(
   max_errors: [u8],
   workload: fn(edit Drive) fails E,
 ) -> List<Report> fails Problem | E {
+  // No report leaves out a buffered write.
+  claim before Drive.report(drive) { drive.buffer.count() == 0 } except [workload]
+
   var reports = List<Report>()
   for max_error in max_errors {
     var drive = Drive(Options { ..options, max_error })

@@ -303,6 +303,36 @@ test "a drive agrees with a plain table" (seed: Int, steps: Steps) {
   }
 }
 
+type MaxErrors = List<u8> where it.size <= 3
+
+// Takes the steps and then reads every address, which leaves the last writes in the buffer.
+fn run_workload(take drive: Drive, steps: Steps, seed: Int) -> Checked {
+  var rng = random.new(seed), checked = Checked { drive }
+  for step in steps { checked.apply(step, edit rng) }
+  checked.expect_every_read()
+  checked
+}
+
+test "a comparison agrees with drives that are run by hand and flushed once" (
+  seed: Int,
+  steps: Steps,
+  max_errors: MaxErrors,
+) {
+  var rng = random.new(seed)
+  options = random_options(edit rng)
+  reports = compare_errors(options, max_errors, (edit drive) => {
+    drive = run_workload(drive, steps, seed).drive
+  })
+
+  expect reports.size == max_errors.size
+  for row, max_error in max_errors {
+    var by_hand = run_workload(Drive(Options { ..options, max_error }), steps, seed)
+    by_hand.drive.flush()
+    expect reports[row].mapped_addresses == by_hand.model.size
+    expect reports[row] == by_hand.drive.report()
+  }
+}
+
 test "a full drive with no spare flash can be overwritten again and again" {
   options = Options {
     capacity: each(319, 320),
