@@ -42,7 +42,7 @@ error  segments  map bytes  smaller  extra reads  label bytes
 | `drive.compact()` | Flattens the whole map. Parts of it are also flattened as they're written, unless `compact_after` is none. |
 | `drive.report()` | Gives the map's size, the extra reads and the other counts in report.stet. |
 | `drive.flash_reads()` | Counts every flash read so far. |
-| `compare_errors(options, errors, workload)` | Runs your workload on a new drive for each error, and returns the reports. It doesn't flush for you. |
+| `compare_errors(options, errors, workload)` | Runs your workload on a new drive for each error, flushes it once, and returns the reports. |
 | `format_reports(reports)` | Sets reports out as a table. |
 
 A call fails, and changes nothing, if its address isn't on the drive or its page is the wrong size. The flash can have up to 2^32 pages. Blocks are reclaimed as needed, so a drive never fills up.
@@ -69,7 +69,7 @@ bench/main.stet writes twice a drive's capacity, and then reads at random. These
 | Single pages at random | 149.4 MB | 0.9x | 427 ns | 465 ns |
 
 Some results can surprise you:
-- **A report leaves out buffered writes, so flush first.** A drive with fewer addresses than `buffer_pages` (2,048 by default) never flushes by itself, and reports an empty map however much you write.
+- **`drive.report()` leaves out buffered writes, so flush first,** as `compare_errors` does. A drive with fewer addresses than `buffer_pages` (2,048 by default) never flushes by itself, and reports an empty map however much you write.
 - **A larger error can give a larger map,** as well as extra reads. One line over two regular strides needs a bitmap of its addresses, where two exact lines need none. One such pattern is 18.4x smaller at an error of 0, and 14.7x at 4.
 - **With `compact_after: none`, reads and writes get slower until you call `compact`,** so twice the workload takes up to four times as long. Four million writes and reads on 65,536 addresses took 73 s, against 2 s by default.
 - **With very little spare flash, even writes in order move many pages.** With one spare page, each write moves almost a whole block.
@@ -86,6 +86,7 @@ For any options, and any order of writes, reads, flushes and compactions:
 - A drive has the flash that its options ask for, and `Drive(options)` is refused only if that's more than 2^32 pages.
 - Making a drive, `write`, `read`, `read_into`, `flush` and `compact` always end, and don't panic unless a count of reads, writes or erases passes 2^63. `read_into` doesn't allocate.
 - A report's `reads` counts exactly the reads that went to flash, and `extra_reads` those that went twice.
+- `compare_errors` only takes a report from a drive that has no write left in its buffer.
 
 The claims are in flashmap.stet, where `Drive.contents` stands for what an address holds. The one about new segments is on `AddressMap.learn`, with those on `compact` and `Group.flatten`. In a project that uses the package, the first `stet prove` checks some of them again, which takes about half a minute.
 
@@ -95,6 +96,7 @@ The claims are in flashmap.stet, where `Drive.contents` stands for what an addre
 - The other figures in a report, including the map's size, `label_bytes`, `overlaps` and `moved_pages`, and that the map's lists hold no spare capacity.
 - That the map is small: a regular stride takes one line, a larger error lets a line reach further, and a segment's set of addresses is packed in its shortest form.
 - That a drive flushes at exactly `buffer_pages`, and compacts at `compact_after`.
-- `compare_errors` and `format_reports`, and that `report` doesn't panic.
+- That each report of a comparison is what you'd get by running the workload yourself and flushing once, and that a workload's failure ends it.
+- `format_reports`, and that `report` doesn't panic.
 
 Tests also compare drives of many shapes with a plain table, on generated workloads. No rule rests on a check at run time, since the `panic` calls that remain in the code are proved unreachable.

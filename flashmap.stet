@@ -233,7 +233,7 @@ pub fn Drive.report(self) -> Report {
   }
 }
 
-// Runs a workload on a new drive for each error, and reports on each drive as it was left.
+// Runs a workload on a new drive for each error, and reports on each drive after one last flush.
 pub fn compare_errors<E>(
   options: Options,
   max_errors: [u8],
@@ -246,6 +246,7 @@ pub fn compare_errors<E>(
   for max_error in max_errors {
     var drive = Drive(Options { ..options, max_error })
     workload(edit drive)
+    drive.flush()
     reports.push(drive.report())
   }
 
