@@ -86,7 +86,7 @@ For any options, and any order of writes, reads, flushes and compactions:
 - A drive has the flash that its options ask for, and `Drive(options)` is refused only if that's more than 2^32 pages.
 - Making a drive, `write`, `read`, `read_into`, `flush` and `compact` always end, and don't panic unless a count of reads, writes or erases passes 2^63. `read_into` doesn't allocate.
 - A report's `reads` counts exactly the reads that went to flash, and `extra_reads` those that went twice.
-- `compare_errors` only takes a report from a drive that has no write left in its buffer.
+- `compare_errors` makes one drive for each of your errors, in your order and with the rest of your options, and returns as many reports. It only takes a report from a drive that has no write left in its buffer.
 
 The claims are in flashmap.stet, where `Drive.contents` stands for what an address holds. The one about new segments is on `AddressMap.learn`, with those on `compact` and `Group.flatten`. In a project that uses the package, the first `stet prove` checks some of them again, which takes about half a minute.
 
@@ -96,7 +96,7 @@ The claims are in flashmap.stet, where `Drive.contents` stands for what an addre
 - The other figures in a report, including the map's size, `label_bytes`, `overlaps` and `moved_pages`, and that the map's lists hold no spare capacity.
 - That the map is small: a regular stride takes one line, a larger error lets a line reach further, and a segment's set of addresses is packed in its shortest form.
 - That a drive flushes at exactly `buffer_pages`, and compacts at `compact_after`.
-- That each report of a comparison is what you'd get by running the workload yourself and flushing once, and that a workload's failure ends it.
+- That each row of a comparison is the report that you'd get by running the workload yourself at that row's error and flushing once, and that a workload's failure ends it.
 - `format_reports`, and that `report` doesn't panic.
 
 Tests also compare drives of many shapes with a plain table, on generated workloads. No rule rests on a check at run time, since the `panic` calls that remain in the code are proved unreachable.

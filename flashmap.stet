@@ -239,6 +239,16 @@ pub fn compare_errors<E>(
   max_errors: [u8],
   workload: fn(edit Drive) fails E,
 ) -> List<Report> fails Problem | E {
+  // Each error gets a drive in its turn, with the rest of the caller's options.
+  claim before Drive.new(chosen) {
+    max_errors.get(Drive.new.calls.size) is some(max_error)
+      and chosen == Options { ..options, max_error }
+  } except [workload]
+
+  claim if succeeds {
+    Drive.new.calls.size == max_errors.size and result.size == max_errors.size
+  } except [workload]
+
   // No report leaves out a buffered write.
   claim before Drive.report(drive) { drive.buffer.count() == 0 } except [workload]
 

@@ -193,6 +193,28 @@ test "a comparison of a workload that does nothing reports an empty drive" {
   expect reports is [Report { segments: 0, map_bytes: 32, flash_writes: 0, .. }]
 }
 
+test "a comparison uses the caller's options, and gives a report for each error in order" {
+  options = Options {
+    capacity: 16,
+    page_size: 1,
+    pages_per_block: 4,
+    spare_percent: 100,
+    buffer_pages: 8,
+    compact_after: 0,
+  }
+
+  reports = compare_errors(options, [4, 0, 4], (edit drive) => {
+    for n in 0..3 * 16 { drive.write(n % 16, "x") }
+  })
+
+  expect reports.map(row => row.max_error) == [4, 0, 4]
+  expect reports.map(row => row.label_bytes) == [18, 6, 18]
+  for row in reports {
+    expect row.segments == 4 and row.overlaps == 0 and row.map_bytes == 68
+    expect row.flash_writes == 48 and row.moved_pages == 0 and row.erases == 3
+  }
+}
+
 data BadTrace {}
 
 test "a workload's own failure ends a comparison" {
