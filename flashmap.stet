@@ -215,6 +215,7 @@ pub fn Drive.flash_reads(self) -> Int { @store.flash.reads }
 // Measures the map as it stands, by walking all of it. To include buffered writes, flush first.
 pub fn Drive.report(self) -> Report {
   claim result.reads == @store.reads and result.extra_reads == @store.extra_reads
+  claim result.table_bytes == 4 * @options.capacity
 
   census = @store.map.census()
   Report {

@@ -59,6 +59,11 @@ test "a report counts what a sequential fill and two overwrites did" {
   }
 }
 
+test "the plain table takes four bytes for each address, even in part of a group" {
+  (capacity, table_bytes) = each<(PageCount, Int)>((1, 4), (257, 1028), (2000, 8000))
+  expect Drive(Options { capacity, page_size: 1 }).report().table_bytes == table_bytes
+}
+
 test "a report counts the overlaps and the moved pages" {
   options = Options { capacity: 7, page_size: 1, pages_per_block: 8, spare_percent: 0 }
   var drive = Drive(options)
