@@ -34,7 +34,7 @@ error  segments  map bytes  smaller  extra reads  label bytes
 
 | Call | What it does |
 |-|-|
-| `Drive(options)` | Makes an empty drive. flashmap.stet describes the options, of which only `capacity` is required. |
+| `Drive(options)` | Makes an empty drive, with the options below. |
 | `drive.write(address, page)` | Buffers one page, and flushes if the buffer is full. |
 | `drive.read(address)` | Returns the newest page, or none if the address was never written. |
 | `drive.read_into(address, edit page)` | The same, into your own buffer. |
@@ -46,6 +46,16 @@ error  segments  map bytes  smaller  extra reads  label bytes
 | `format_reports(reports)` | Sets reports out as a table. |
 
 A call fails, and changes nothing, if its address isn't on the drive or its page is the wrong size. The flash can have up to 2^32 pages. Blocks are reclaimed as needed, so a drive never fills up.
+
+| Option | Default | What it sets |
+|-|-:|-|
+| `capacity` | Required | The number of addresses, each of which holds one page. |
+| `max_error` | 4 | How many pages a guess may be off by. |
+| `page_size` | 4,096 | The bytes in a page. |
+| `pages_per_block` | 256 | The pages in a block, which is erased as a whole. |
+| `spare_percent` | 20 | The flash beyond the capacity. |
+| `buffer_pages` | 2,048 | The buffer is flushed when it holds this many different addresses. |
+| `compact_after` | 128 | A group of 256 addresses is compacted once this many of its pages have gone to flash since the last time. |
 
 ## What to expect
 demo/main.stet compares errors on four write patterns. Build it with `stet build demo/main.stet -o tmp/demo`. This is its table for a drive that's written in order, with a third of its addresses skipped at random:
@@ -95,6 +105,7 @@ The claims are in flashmap.stet, where `Drive.contents` stands for what an addre
 **Only tested:**
 - The other figures in a report, including the map's size, `label_bytes`, `overlaps` and `moved_pages`, and that the map's lists hold no spare capacity.
 - That the map is small: a regular stride takes one line, a larger error lets a line reach further, and a segment's set of addresses is packed in its shortest form.
+- That an option that's left out has its default.
 - That a drive flushes at exactly `buffer_pages`, and compacts at `compact_after`.
 - That each row of a comparison is the report that you'd get by running the workload yourself at that row's error and flushing once, and that a workload's failure ends it.
 - `format_reports`, and that `report` doesn't panic.

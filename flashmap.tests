@@ -17,6 +17,30 @@ test "a read sees the newest write, in the buffer or on flash" {
   expect drive.read(4) is none and drive.read(6) is none
 }
 
+test "an option that's left out has its stated default" {
+  expect Options { capacity: 4096 } == Options {
+    capacity: 4096,
+    max_error: 4,
+    page_size: 4096,
+    pages_per_block: 256,
+    spare_percent: 20,
+    buffer_pages: 2048,
+    compact_after: 128,
+  }
+}
+
+test "a drive with the default options flushes, erases and compacts by them" {
+  var drive = Drive(Options { capacity: 4096 })
+  page = List.filled(4096, u8(7))
+  for address in 0..2047 { drive.write(address, page) }
+  expect drive.report().flash_writes == 0
+  drive.write(2047, page)
+  expect drive.report().flash_writes == 2048
+
+  for n in 2048..2 * 4096 { drive.write(n % 4096, page) }
+  expect drive.report() is Report { flash_writes: 8192, erases: 12, segments: 16, overlaps: 0, .. }
+}
+
 test "a bad address or page size is refused" {
   var drive = Drive(Options { capacity: 100, page_size: 3 }), short = [u8(0); 2]
   address = each(-1, 100, 1 << 32, Int.max_value(), Int.min_value())
