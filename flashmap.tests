@@ -217,6 +217,17 @@ test "a comparison covers buffered writes, but counts no read that the buffer se
     is [Report { mapped_addresses: 10, segments: 1, map_bytes: 41, flash_writes: 10, reads: 0, .. }]
 }
 
+test "a comparison counts what its last flush moves and erases" {
+  options = Options { capacity: 7, page_size: 1, pages_per_block: 8, spare_percent: 0 }
+  reports = compare_errors(options, [4], (edit drive) => {
+    // These fill the only block outside the reserve, so its four live pages have to move.
+    for _ in 0..2 { drive.write_and_flush([0, 1, 2, 3]) }
+    drive.write(6, "x")
+  })
+
+  expect reports is [Report { flash_writes: 13, moved_pages: 4, erases: 1, reads: 0, .. }]
+}
+
 test "a comparison of a workload that does nothing reports an empty drive" {
   reports = compare_errors(Options { capacity: 100, page_size: 1 }, [4], (edit _) => {})
   expect reports is [Report { segments: 0, map_bytes: 32, flash_writes: 0, .. }]
@@ -378,6 +389,7 @@ test "a comparison agrees with drives that are run by hand and flushed once" (
   expect reports.size == max_errors.size
   for row, max_error in max_errors {
     var by_hand = run_workload(Drive(Options { ..options, max_error }), steps, seed)
+    if by_hand.buffered.is_empty() { expect reports[row] == by_hand.drive.report() }
     by_hand.drive.flush()
     expect reports[row].mapped_addresses == by_hand.model.size
     expect reports[row] == by_hand.drive.report()
