@@ -96,7 +96,7 @@ For any options, and any order of writes, reads, flushes and compactions:
 - A drive has the flash that its options ask for, and `Drive(options)` is refused only if that's more than 2^32 pages.
 - Making a drive, `write`, `read`, `read_into`, `flush` and `compact` always end, and don't panic unless a count of reads, writes or erases passes 2^63. `read_into` doesn't allocate.
 - A report's `reads` counts exactly the reads that went to flash, and `extra_reads` those that went twice. Its `table_bytes` is four for each of the drive's addresses.
-- `compare_errors` makes one drive for each of your errors, in your order and with the rest of your options, and returns as many reports. It only takes a report from a drive that has no write left in its buffer.
+- Unless it fails, `compare_errors` makes one drive for each of your errors, in your order and with the rest of your options, and returns as many reports. It only takes a report from a drive that has no write left in its buffer.
 
 The claims are in flashmap.stet, where `Drive.contents` stands for what an address holds. The one about new segments is on `AddressMap.learn`, with those on `compact` and `Group.flatten`. In a project that uses the package, the first `stet prove` checks some of them again, which takes about half a minute.
 
