@@ -221,6 +221,7 @@ pub fn Drive.report(self) -> Report {
   Report {
     max_error: @options.max_error,
     map_bytes: census.bytes,
+    peak_map_bytes: Int(@store.peak_map_bytes),
     table_bytes: @options.capacity * 4,
     label_bytes: @store.flash.label_size(),
     mapped_addresses: census.addresses,
@@ -284,4 +285,5 @@ fn flush_buffer(edit buffer: WriteBuffer, edit target: Store) {
   }
 
   buffer.drain((edit pages) => target.write(edit pages))
+  target.note_peak()
 }

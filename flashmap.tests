@@ -70,6 +70,7 @@ test "a report counts what a sequential fill and two overwrites did" {
   expect drive.report() == Report {
     max_error: 4,
     map_bytes: 4 * (32 + 9),
+    peak_map_bytes: 4 * (32 + 9),
     table_bytes: 4096,
     label_bytes: 38,
     mapped_addresses: 1024,
@@ -267,11 +268,21 @@ test "a workload's own failure ends a comparison" {
 
 test "reports are set out as a table" {
   unread = Drive(Options { capacity: 25_600 }).report()
-  busy = Report { ..unread, segments: 1200, map_bytes: 20_000, reads: 8, extra_reads: 3 }
+  busy = Report {
+    ..unread,
+    segments: 1200,
+    map_bytes: 20_000,
+    peak_map_bytes: 21_000,
+    reads: 8,
+    extra_reads: 3,
+    flash_writes: 10,
+    moved_pages: 7,
+  }
+
   expect format_reports([unread, busy]).lines() == [
-    "error  segments  map bytes  smaller  extra reads  label bytes",
-    "    4         0      3,200    32.0x            -           38",
-    "    4     1,200     20,000     5.1x        37.5%           38",
+    "error  segments  map bytes  smaller  extra reads  label bytes  peak bytes  write amp",
+    "    4         0      3,200    32.0x            -           38       3,200          -",
+    "    4     1,200     20,000     5.1x        37.5%           38      21,000       3.33",
   ]
 }
 
@@ -295,6 +306,11 @@ type Checked {
   serial: u32 = 0,
   buffered: Set<Int> = Set(),
   flushed_pages: Int = 0,
+  peak_map_bytes: Int = 0,
+}
+
+fn Checked.note_size(edit self) {
+  @peak_map_bytes = max(@peak_map_bytes, Int(@drive.store.map.bytes))
 }
 
 fn Checked.note_flush(edit self) {
@@ -309,6 +325,7 @@ fn Checked.write(edit self, address: Int) {
   @model[wrapped] = @serial
   @buffered.add(wrapped)
   if @buffered.size == @drive.options.buffer_pages { @note_flush() }
+  @note_size()
 }
 
 fn Checked.apply(edit self, step: Step, edit rng: random.Rng) {
@@ -332,6 +349,9 @@ fn Checked.apply(edit self, step: Step, edit rng: random.Rng) {
   // Every page that was programmed was either flushed or moved.
   report = @drive.report()
   expect report.moved_pages == report.flash_writes - @flushed_pages
+
+  @note_size()
+  expect report.map_bytes == @drive.store.map.bytes and report.peak_map_bytes == @peak_map_bytes
 }
 
 fn Checked.expect_every_read(edit self) {

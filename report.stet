@@ -6,6 +6,8 @@ pub data Report {
   max_error: u8,
   // The map's segments and the index of its groups, without the allocator's own overhead.
   map_bytes: Int,
+  // The largest that the map has been between calls.
+  peak_map_bytes: Int,
   // What a plain table would take, at four bytes for each of the drive's addresses.
   table_bytes: Int,
   // The room that a label needs beside each flash page.
@@ -34,8 +36,17 @@ pub fn Report.extra_read_rate(self) -> F64? {
   if @reads == 0 { none } else { F64(@extra_reads) / F64(@reads) }
 }
 
+// The pages programmed for each one that was flushed. It's none before any flash write.
+pub fn Report.write_amplification(self) -> F64? {
+  flushed_pages = @flash_writes - @moved_pages
+  if flushed_pages == 0 { none } else { F64(@flash_writes) / F64(flushed_pages) }
+}
+
 pub fn format_table(reports: [Report]) -> Text {
-  headings: List<Text> = ["error", "segments", "map bytes", "smaller", "extra reads", "label bytes"]
+  headings: List<Text> = [
+    "error", "segments", "map bytes", "smaller", "extra reads", "label bytes", "peak bytes",
+    "write amp",
+  ]
   unicode.format_table(
     [headings] + reports.map(cells),
     List.filled(headings.size, unicode.Align.right),
@@ -50,5 +61,7 @@ fn cells(report: Report) -> List<Text> {
     "{report.shrink_factor().to_fixed(1)}x",
     report.extra_read_rate().map(rate => "{(rate * 100.0).to_fixed(1)}%") else "-",
     report.label_bytes.with_commas(),
+    report.peak_map_bytes.with_commas(),
+    report.write_amplification().map(ratio => ratio.to_fixed(2)) else "-",
   ]
 }

@@ -17,6 +17,7 @@ pub type Store {
   pub readonly reads: Int = 0,
   pub readonly extra_reads: Int = 0,
   pub readonly moved_pages: Int = 0,
+  pub readonly peak_map_bytes: i128,
 }
   claim @flash.label_reach == @map.max_error and @moving.page_size == @flash.page_size
   claim @flash.pages_per_block == @blocks.pages_per_block
@@ -70,6 +71,7 @@ pub fn Store.new(
 
   Store {
     flash: Flash(block_count, pages_per_block, page_size, label_reach: map.max_error),
+    peak_map_bytes: map.bytes,
     map,
     blocks: Blocks(block_count, pages_per_block),
     moving: Batch(page_size),
@@ -218,7 +220,11 @@ pub fn Store.compact(edit self) {
   claim every address: u32 { @map.predictions(address).size <= 1 }
 
   @map.compact()
+  @note_peak()
 }
+
+// The peak leaves out the sizes that the map passes through while it's being changed.
+pub fn Store.note_peak(edit self) { @peak_map_bytes = max(@peak_map_bytes, @map.bytes) }
 
 // Programs a run on the open block's next pages, and points the map at them.
 fn Store.place(edit self, run: [u32], pages: Batch, start: Size) {

@@ -13,6 +13,8 @@ pub type AddressMap {
   pub readonly max_error: u8,
   compact_after: u32?,
   groups: List<Group>,
+  // The groups' sizes, added up. It's this wide so that no sizes can overflow it.
+  pub readonly bytes: i128,
 }
   claim @groups.size * group_size >= @capacity
 
@@ -40,11 +42,13 @@ pub fn AddressMap.new(capacity: Size, max_error: u8, compact_after: u32? = none)
   claim result.max_error == max_error and result.capacity == capacity
   claim every address: u32 { result.predictions(address) == [] }
 
+  count = capacity.ceil_div(group_size)
   AddressMap {
     capacity,
     max_error,
     compact_after,
-    groups: List.filled(capacity.ceil_div(group_size), Group()),
+    groups: List.filled(count, Group()),
+    bytes: count * Group().memory_size(),
   }
 }
 
@@ -139,8 +143,10 @@ fn AddressMap.learn_in_group(
     if address / group_size == index and offsets.has(u8(address % group_size)) { run.has(address) }
   }
 
+  size_before = @groups[index].memory_size()
   add_lines(edit @groups[index], offsets, first_page, last_page, @max_error)
   if @compact_after is some(limit) { @groups[index].flatten_if_due(offsets.size, limit) }
+  @bytes += @groups[index].memory_size() - size_before
 }
 
 // Adds as many lines as it takes to serve all of the offsets.
@@ -181,7 +187,11 @@ pub fn AddressMap.compact(edit self) {
     @predictions(address) == top((old self).predictions(address))
   }
 
-  for edit each_group in @groups { each_group.flatten() }
+  for edit each_group in @groups {
+    size_before = each_group.memory_size()
+    each_group.flatten()
+    @bytes += each_group.memory_size() - size_before
+  }
 }
 
 // Walks the whole map.

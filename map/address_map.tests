@@ -75,6 +75,7 @@ fn expect_near(guess: Int, address: u32, runs: [List<u32>], max_error: u8) {
 
 // Checks every segment, hidden or not, and the guess for every address.
 fn expect_map_of(map: AddressMap, runs: [List<u32>], max_error: u8) {
+  expect map.bytes == map.census().bytes
   for index, each_group in map.groups {
     each_group.each_segment((fitted, covered) => {
       var members = List<u8>()
