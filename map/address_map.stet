@@ -4,6 +4,7 @@
 import ./group { Group, top }
 import ./line
 import ./offsets { Offsets }
+import ./worklist { Worklist }
 import ../order { ascends }
 
 const group_size = 256
@@ -15,6 +16,8 @@ pub type AddressMap {
   groups: List<Group>,
   // The groups' sizes, added up. It's this wide so that no sizes can overflow it.
   pub readonly bytes: i128,
+  // The groups that have changed since the last compaction, which left all of the others flat.
+  changed: Worklist,
 }
   claim @groups.size * group_size >= @capacity
 
@@ -49,6 +52,7 @@ pub fn AddressMap.new(capacity: Size, max_error: u8, compact_after: u32? = none)
     compact_after,
     groups: List.filled(count, Group()),
     bytes: count * Group().memory_size(),
+    changed: Worklist(count),
   }
 }
 
@@ -147,6 +151,7 @@ fn AddressMap.learn_in_group(
   add_lines(edit @groups[index], offsets, first_page, last_page, @max_error)
   if @compact_after is some(limit) { @groups[index].flatten_if_due(offsets.size, limit) }
   @bytes += @groups[index].memory_size() - size_before
+  @changed.add(index)
 }
 
 // Adds as many lines as it takes to serve all of the offsets.
@@ -187,10 +192,10 @@ pub fn AddressMap.compact(edit self) {
     @predictions(address) == top((old self).predictions(address))
   }
 
-  for edit each_group in @groups {
-    size_before = each_group.memory_size()
-    each_group.flatten()
-    @bytes += each_group.memory_size() - size_before
+  while @changed.pop() is some(index) {
+    size_before = @groups[index].memory_size()
+    @groups[index].flatten()
+    @bytes += @groups[index].memory_size() - size_before
   }
 }
 

@@ -115,3 +115,16 @@ test "every segment is within the error, and each address finds its newest run" 
   expect map.census().overlaps == 0
   for address, guess in guesses { expect map.guess(u32(address)) == guess }
 }
+
+test "a compaction is the same as flattening every group" (seed: Int) {
+  var rng = random.new(seed), map = AddressMap(test_capacity, 2, compact_after: each(none, 100))
+  for number in 0..60 {
+    map.learn(random_run(edit rng), u32(number * run_spacing))
+    if rng.chance(0.5) { continue }
+
+    var expected = copy map.groups
+    for edit each_group in expected { each_group.flatten() }
+    map.compact()
+    expect map.groups == expected and map.bytes == map.census().bytes
+  }
+}
