@@ -4,6 +4,7 @@
 import ./group { Group, top }
 import ./line
 import ./offsets { Offsets }
+import ./ranking { Ranking }
 import ./worklist { Worklist }
 import ../order { ascends }
 
@@ -18,6 +19,10 @@ pub type AddressMap {
   pub readonly bytes: i128,
   // The groups that have changed since the last compaction, which left all of the others flat.
   changed: Worklist,
+  // Whether each group has been written to since it was last rewritten. A moved page doesn't count.
+  has_new_write: List<Bool>,
+  // Each group's `rewrite_score`, as of the last compaction.
+  scores: Ranking,
 }
   claim @groups.size * group_size >= @capacity
 
@@ -53,6 +58,8 @@ pub fn AddressMap.new(capacity: Size, max_error: u8, compact_after: u32? = none)
     groups: List.filled(count, Group()),
     bytes: count * Group().memory_size(),
     changed: Worklist(count),
+    has_new_write: List.filled(count, false),
+    scores: Ranking(count),
   }
 }
 
@@ -196,7 +203,31 @@ pub fn AddressMap.compact(edit self) {
     size_before = @groups[index].memory_size()
     @groups[index].flatten()
     @bytes += @groups[index].memory_size() - size_before
+    @scores.set(index, rewrite_score(@groups[index], @has_new_write[index]))
   }
+}
+
+// A group's size if it's worth rewriting, and otherwise 0.
+fn rewrite_score(candidate: Group, has_new_write: Bool) -> Size {
+  if has_new_write and candidate.segment_count() > 2 { candidate.memory_size() } else { 0 }
+}
+
+// The largest group that's worth rewriting, or the first in a tie. The map has to be compacted.
+pub fn AddressMap.next_to_rewrite(self) -> Size? { @scores.leader() }
+
+pub fn AddressMap.note_writes(edit self, addresses: [u32]) {
+  for address in addresses {
+    index = address / group_size
+    if not @has_new_write[index] {
+      @has_new_write[index] = true
+      @changed.add(index)
+    }
+  }
+}
+
+pub fn AddressMap.note_rewrite(edit self, index: Size) {
+  @has_new_write[index] = false
+  @changed.add(index)
 }
 
 // Walks the whole map.

@@ -128,3 +128,37 @@ test "a compaction is the same as flattening every group" (seed: Int) {
     expect map.groups == expected and map.bytes == map.census().bytes
   }
 }
+
+// Looks at every group, to find the one that should be rewritten next.
+fn slow_next_to_rewrite(map: AddressMap, written: Set<Int>) -> Int? {
+  var best: Int? = none, most_bytes = 0
+  for index, each_group in map.groups {
+    var segments = 0
+    each_group.each_segment((_, _) => { segments += 1 })
+    if written.has(index) and segments > 2 and each_group.memory_size() > most_bytes {
+      (best, most_bytes) = (index, each_group.memory_size())
+    }
+  }
+
+  best
+}
+
+test "the next group to rewrite is the largest with a new write and over two segments" (seed: Int) {
+  var rng = random.new(seed), map = AddressMap(test_capacity, 16), written = Set<Int>()
+  for number in 0..40 {
+    run = random_run(edit rng)
+    map.learn(run, u32(number * run_spacing))
+    if rng.chance(0.5) {
+      map.note_writes(run)
+      for address in run { written.add(address / 256) }
+    }
+
+    if rng.chance(0.3) { continue }
+    map.compact()
+    expect map.next_to_rewrite() == slow_next_to_rewrite(map, written)
+    if rng.chance(0.3) and map.next_to_rewrite() is some(index) {
+      map.note_rewrite(index)
+      written.swap_remove(index)
+    }
+  }
+}

@@ -60,6 +60,19 @@ pub fn Group.new() -> Group {
 
 pub fn Group.memory_size(self) -> Int { group_header_size + @bytes.size }
 
+// Points count as segments.
+pub fn Group.segment_count(self) -> Int {
+  var count = Int(@point_count), rest = @bytes[@segments_start()..]
+  while not rest.is_empty() {
+    decreases rest.size
+
+    rest = rest[segment_size(rest)..]
+    count += 1
+  }
+
+  count
+}
+
 // The page that the newest segment to cover this offset predicts for it.
 pub fn Group.guess(self, offset: u8) -> u32? {
   claim top(@predictions(offset)) == if result is some(page) { [Int(page)] } else { [] }
