@@ -14,6 +14,7 @@ import ./map/address_map { AddressMap }
 import ./report
 import ./store { Store }
 
+pub type ByteCount = Int where it >= 0
 pub type PageCount = flash.PageCount
 pub type PageSize = batch.PageSize
 pub type Report = report.Report
@@ -65,7 +66,7 @@ pub type Drive { pub readonly options: Options, buffer: WriteBuffer, store: Stor
     every address: Int { @contents(address) == (old self).contents(address) }
   }
   // A read is counted once if it went to flash, and as extra if it went there twice.
-  claim every pub method except [write, flush] {
+  claim every pub method except [write, flush, shrink] {
     taken = @flash_reads() - (old self).flash_reads()
     @store.reads == old @store.reads + Int(taken > 0)
       and @store.extra_reads == old @store.extra_reads + Int(taken == 2)
@@ -209,7 +210,11 @@ pub fn Drive.compact(edit self) {
   @store.compact()
 }
 
-// Every page that has been read from flash so far, including to reclaim blocks.
+// Compacts the map and rewrites its most fragmented groups on flash, as far as it takes to bring it
+// within `target` bytes. Returns whether it ended within. Buffered writes stay buffered.
+pub fn Drive.shrink(edit self, target: ByteCount) -> Bool { @store.shrink(target) }
+
+// Every page that has been read from flash so far, including to reclaim blocks and rewrite groups.
 pub fn Drive.flash_reads(self) -> Int { @store.flash.reads }
 
 // Measures the map as it stands, by walking all of it. To include buffered writes, flush first.
@@ -231,6 +236,7 @@ pub fn Drive.report(self) -> Report {
     extra_reads: @store.extra_reads,
     flash_writes: @store.flash.writes,
     moved_pages: @store.moved_pages,
+    rewritten_pages: @store.rewritten_pages,
     erases: @store.flash.erases,
   }
 }

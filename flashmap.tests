@@ -80,6 +80,7 @@ test "a report counts what a sequential fill and two overwrites did" {
     extra_reads: 0,
     flash_writes: 3 * 1024,
     moved_pages: 0,
+    rewritten_pages: 0,
     erases: 12 - 5,  // Twelve blocks were filled, and the first five were unused.
   }
 }
@@ -286,9 +287,103 @@ test "reports are set out as a table" {
   ]
 }
 
+const patches = [10, 266, 276, 286, 522, 532, 778, 788]
+
+fn patched_page(address: Int) -> u8 {
+  if patches.has(address) { 255 } else { u8(address % 251) }
+}
+
+// A full drive whose four groups then get one, three, two and two lone pages.
+fn patched_drive() -> Drive {
+  var drive = Drive(Options { capacity: 1000, page_size: 1, spare_percent: 200 })
+  for address in 0..1000 { drive.write(address, [u8(address % 251)]) }
+  drive.flush()
+  for address in patches {
+    drive.write(address, [patched_page(address)])
+    drive.flush()
+  }
+
+  drive
+}
+
+fn Drive.expect_pages(edit self, expected: fn(Int) -> u8?) {
+  for address in 0..@options.capacity { expect @read(address)?.first() == expected(address) }
+}
+
+fn expect_shrunk_to_203(report: Report) {
+  expect report is Report { map_bytes: 203, segments: 9, overlaps: 0, reads: 0, extra_reads: 0, .. }
+  expect report is Report { rewritten_pages: 512, moved_pages: 0, flash_writes: 1520, .. }
+}
+
+test "a shrink rewrites the largest groups first, and only as many as it needs" {
+  var drive = patched_drive()
+  before = drive.report()
+  expect before is Report { map_bytes: 204, segments: 12, overlaps: 8, flash_writes: 1008, .. }
+  expect drive.shrink(each(204, Int.max_value()))
+  expect drive.report() == before and drive.flash_reads() == 0
+
+  expect drive.shrink(203)
+  expect_shrunk_to_203(drive.report())
+  expect drive.flash_reads() == 512
+  expect [0, 256, 512, 768].map(first => drive.store.map.guess(u32(first))) == [0, 1008, 1264, 768]
+
+  expect not drive.shrink(0)
+  expect drive.report() is Report { map_bytes: 198, segments: 8, rewritten_pages: 744, .. }
+  expect drive.report() is Report { peak_map_bytes: 204, .. }
+  drive.expect_pages(address => patched_page(address))
+}
+
+test "a shrink leaves a buffered write in the buffer, as the newest" {
+  var drive = patched_drive()
+  drive.write(266, [254])
+  expect drive.shrink(203)
+  expect drive.read(266) == [254] and drive.flash_reads() == 512
+  expect_shrunk_to_203(drive.report())
+
+  drive.flush()
+  expect drive.report() is Report { map_bytes: 208, peak_map_bytes: 208, flash_writes: 1521, .. }
+  drive.expect_pages(address => if address == 266 { 254 } else { patched_page(address) })
+}
+
+test "a rewrite doesn't fill in a group's unwritten addresses" {
+  var drive = Drive(Options { capacity: 256, page_size: 1, spare_percent: 200 })
+  expect drive.report().peak_map_bytes == 32 and drive.report().write_amplification() is none
+  for address in [0, 2, 4] { drive.write_and_flush([address]) }
+  expect drive.report().map_bytes == 47
+
+  expect drive.shrink(41)
+  report = drive.report()
+  expect report
+    is Report { map_bytes: 41, segments: 1, mapped_addresses: 3, rewritten_pages: 3, .. }
+  expect report.peak_map_bytes == 47 and report.write_amplification() == 2.0
+  drive.expect_pages(address => if address is 0 | 2 | 4 { 'x' } else { none })
+}
+
+test "a shrink that leaves the map larger raises the peak" {
+  var drive = Drive(Options { capacity: 256, page_size: 1 })
+  drive.write_and_flush(List.filled_by(256, address => address))
+  drive.write_and_flush([10])
+  expect drive.report().peak_map_bytes == 46
+
+  // Cutting a hole takes two bytes, and two segments aren't worth rewriting.
+  expect not drive.shrink(45)
+  expect drive.report() is Report { map_bytes: 48, peak_map_bytes: 48, rewritten_pages: 0, .. }
+}
+
+test "a rewrite's second reads aren't a report's extra reads" {
+  var drive = Drive(Options { capacity: 256, page_size: 1 })
+  drive.write_and_flush([0, 1, 2, 8, 9, 10])
+  for address in [20, 30] { drive.write_and_flush([address]) }
+
+  expect not drive.shrink(0)
+  expect 8 < drive.flash_reads() <= 16
+  expect drive.report() is Report { rewritten_pages: 8, reads: 0, extra_reads: 0, .. }
+}
+
 type Address = Int where 0 <= it < 700
 type Count = Int where 1 <= it <= 300
 type Spacing = Int where 1 <= it <= 70
+type Percent = Int where 0 <= it <= 100
 
 type Step =
   | write(Address)
@@ -296,6 +391,7 @@ type Step =
   | write_uneven(Address, Count, Spacing)
   | flush
   | compact
+  | shrink(Percent)
 
 type Steps = List<Step> where it.size <= 24
 
@@ -344,11 +440,19 @@ fn Checked.apply(edit self, step: Step, edit rng: random.Rng) {
       @drive.compact()
       expect @drive.report().overlaps == 0
     }
+    :shrink(percent) => {
+      before = @drive.report()
+      target = before.map_bytes * percent / 100
+      is_within = @drive.shrink(target)
+      after = @drive.report()
+      expect is_within == (after.map_bytes <= target)
+      expect if percent == 100 { after == before } else { after.overlaps == 0 }
+    }
   }
 
-  // Every page that was programmed was either flushed or moved.
+  // Every page that was programmed was either flushed, moved or rewritten.
   report = @drive.report()
-  expect report.moved_pages == report.flash_writes - @flushed_pages
+  expect report.moved_pages + report.rewritten_pages == report.flash_writes - @flushed_pages
 
   @note_size()
   expect report.map_bytes == @drive.store.map.bytes and report.peak_map_bytes == @peak_map_bytes

@@ -21,10 +21,12 @@ pub data Report {
   reads: Int,
   // How many of those took a second flash read.
   extra_reads: Int,
-  // Pages programmed, including the moved ones.
+  // Pages programmed, including the moved and rewritten ones.
   flash_writes: Int,
   // Live pages that were moved so that their blocks could be erased.
   moved_pages: Int,
+  // Pages that were written again to shrink the map. Those that made room for them count as moved.
+  rewritten_pages: Int,
   erases: Int,
 }
 
@@ -38,7 +40,7 @@ pub fn Report.extra_read_rate(self) -> F64? {
 
 // The pages programmed for each one that was flushed. It's none before any flash write.
 pub fn Report.write_amplification(self) -> F64? {
-  flushed_pages = @flash_writes - @moved_pages
+  flushed_pages = @flash_writes - @moved_pages - @rewritten_pages
   if flushed_pages == 0 { none } else { F64(@flash_writes) / F64(flushed_pages) }
 }
 

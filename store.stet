@@ -6,7 +6,7 @@ import ./device/batch { Batch, PageSize }
 import ./device/blocks { Blocks, Victim }
 import ./device/counter
 import ./device/flash { Flash, Label, Page, PageCount }
-import ./map/address_map { AddressMap }
+import ./map/address_map { AddressMap, group_size }
 import ./order { ascends, has_no_repeats }
 
 pub type Store {
@@ -17,6 +17,7 @@ pub type Store {
   pub readonly reads: Int = 0,
   pub readonly extra_reads: Int = 0,
   pub readonly moved_pages: Int = 0,
+  pub readonly rewritten_pages: Int = 0,
   pub readonly peak_map_bytes: i128,
 }
   claim @flash.label_reach == @map.max_error and @moving.page_size == @flash.page_size
@@ -93,13 +94,18 @@ pub fn Store.read_into(edit self, address: u32, edit out: [u8]) -> Bool {
 
   guess = @map.guess(address) else return false
   counter.add(edit @reads, 1)
+  if @fetch(guess, address, edit out) != guess { counter.add(edit @extra_reads, 1) }
+  true
+}
+
+// Copies an address's page to `out`, starting from the map's guess, and returns where it was.
+inline fn Store.fetch(edit self, guess: u32, address: u32, edit out: [u8]) -> u32 {
   page = @try_page(guess, address, edit out)
-  if page != guess {
-    counter.add(edit @extra_reads, 1)
-    if @try_page(page, address, edit out) != page { panic("neighboring labels agree") }
+  if page != guess and @try_page(page, address, edit out) != page {
+    panic("neighboring labels agree")
   }
 
-  true
+  page
 }
 
 // Reads a page, and returns where its label says that the address is. The contents are only copied
@@ -154,6 +160,8 @@ pub fn Store.write(edit self, edit pages: Batch) {
     @write_run(run, pages, done)
     done += run.size
   }
+
+  @map.note_writes(addresses)
 }
 
 // Puts a run in the open block, in place of its addresses' older pages.
@@ -221,6 +229,41 @@ pub fn Store.compact(edit self) {
 
   @map.compact()
   @note_peak()
+}
+
+// Compacts the map and rewrites its largest groups, until it's within the target or no group is
+// worth rewriting. Returns whether it's within.
+pub fn Store.shrink(edit self, target: Int) -> Bool {
+  if @map.bytes <= target { return true }
+
+  @map.compact()
+  while @map.bytes > target and @map.next_to_rewrite() is some(index) {
+    @rewrite(index)
+    @map.compact()
+  }
+
+  @note_peak()
+  @map.bytes <= target
+}
+
+// Writes a group's pages again, side by side, so that few lines can serve them all.
+fn Store.rewrite(edit self, index: Size) {
+  var pages = @read_group(index)
+  counter.add(edit @rewritten_pages, pages.count())
+  @write(edit pages)
+  @map.note_rewrite(index)
+}
+
+// Reads the newest page of each of a group's addresses. These don't count as a caller's reads.
+fn Store.read_group(edit self, index: Size) -> Batch {
+  var pages = Batch(@flash.page_size), page = List.filled(@flash.page_size, u8(0))
+  for address in index * group_size..min((index + 1) * group_size, @map.capacity) {
+    guess = @map.guess(u32(address)) else continue
+    _ = @fetch(guess, u32(address), edit page)
+    pages.push(u32(address), page)
+  }
+
+  pages
 }
 
 // The peak leaves out the sizes that the map passes through while it's being changed.

@@ -8,7 +8,7 @@ import ./ranking { Ranking }
 import ./worklist { Worklist }
 import ../order { ascends }
 
-const group_size = 256
+pub const group_size = 256
 
 pub type AddressMap {
   pub readonly capacity: Size,
