@@ -35,8 +35,10 @@ pub data Options {
   // The write buffer is flushed when it holds this many different addresses.
   buffer_pages: PageCount = 2048,
   // Each group of 256 addresses is compacted once this many of its pages have gone to flash since
-  // the last time. With none, layers pile up until you call `compact`.
+  // the last time. With none, layers pile up until the whole map is compacted.
   compact_after: u32? = 128,
+  // In bytes. Each flush that writes something ends by shrinking the map to this, if it can.
+  map_budget: ByteCount? = none,
 }
 
 pub type Problem = out_of_range(Int) | wrong_page_size(Int) | too_much_flash(Int)
@@ -136,7 +138,9 @@ pub fn Drive.write(edit self, address: Int, page: [u8]) fails Problem {
   }
 
   @buffer.put(@checked_address(address, page.size), page)
-  if @buffer.count() >= @options.buffer_pages { flush_buffer(edit @buffer, edit @store) }
+  if @buffer.count() >= @options.buffer_pages {
+    flush_buffer(edit @buffer, edit @store, @options.map_budget)
+  }
 }
 
 // Returns the newest page that was written to an address, or none if there never was one.
@@ -190,16 +194,18 @@ pub fn Drive.read_into(edit self, address: Int, edit page: [u8]) -> Bool fails P
   @store.read_into(checked, edit page)
 }
 
-// Sorts the buffered writes, puts them on flash and lays their segments over the older ones.
+// Sorts the buffered writes, puts them on flash and lays their segments over the older ones. If
+// there were any, it then shrinks the map to its budget.
 pub fn Drive.flush(edit self) {
   claim never panics except [counter.add]
   claim terminates
   claim @buffer.count() == 0
 
-  flush_buffer(edit @buffer, edit @store)
+  flush_buffer(edit @buffer, edit @store, @options.map_budget)
 }
 
-// Flattens the map, so that no segment lies over another. It doesn't touch the flash.
+// Flattens the map, so that no segment lies over another. It doesn't touch the flash, even if that
+// leaves the map over budget.
 pub fn Drive.compact(edit self) {
   claim never panics
   claim terminates
@@ -238,6 +244,7 @@ pub fn Drive.report(self) -> Report {
     moved_pages: @store.moved_pages,
     rewritten_pages: @store.rewritten_pages,
     erases: @store.flash.erases,
+    flushes_over_budget: @store.flushes_over_budget,
   }
 }
 
@@ -280,7 +287,7 @@ fn Drive.checked_address(self, address: Int, page_size: Size) -> u32 fails Probl
   u32(address)
 }
 
-fn flush_buffer(edit buffer: WriteBuffer, edit target: Store) {
+fn flush_buffer(edit buffer: WriteBuffer, edit target: Store, budget: ByteCount?) {
   proved require target.is_settled() and buffer.batch.page_size == target.flash.page_size
   proved require every address in buffer.batch.addresses() { address < target.map.capacity }
   claim target.is_settled() and target.has_shape_of(old target)
@@ -290,6 +297,8 @@ fn flush_buffer(edit buffer: WriteBuffer, edit target: Store) {
       == ((old buffer.batch).page_for(address) else (old target).stored(address))
   }
 
+  if buffer.count() == 0 { return }
+
   buffer.drain((edit pages) => target.write(edit pages))
-  target.note_peak()
+  target.finish_flush(budget)
 }

@@ -26,6 +26,7 @@ test "an option that's left out has its stated default" {
     spare_percent: 20,
     buffer_pages: 2048,
     compact_after: 128,
+    map_budget: none,
   }
 }
 
@@ -82,6 +83,7 @@ test "a report counts what a sequential fill and two overwrites did" {
     moved_pages: 0,
     rewritten_pages: 0,
     erases: 12 - 5,  // Twelve blocks were filled, and the first five were unused.
+    flushes_over_budget: 0,
   }
 }
 
@@ -277,13 +279,15 @@ test "reports are set out as a table" {
     reads: 8,
     extra_reads: 3,
     flash_writes: 10,
-    moved_pages: 7,
+    moved_pages: 5,
+    rewritten_pages: 2,
+    flushes_over_budget: 1500,
   }
 
   expect format_reports([unread, busy]).lines() == [
-    "error  segments  map bytes  smaller  extra reads  label bytes  peak bytes  write amp",
-    "    4         0      3,200    32.0x            -           38       3,200          -",
-    "    4     1,200     20,000     5.1x        37.5%           38      21,000       3.33",
+    "error  segments  map bytes  smaller  extra reads  label bytes  peak bytes  write amp  over budget",
+    "    4         0      3,200    32.0x            -           38       3,200          -            0",
+    "    4     1,200     20,000     5.1x        37.5%           38      21,000       3.33        1,500",
   ]
 }
 
@@ -294,8 +298,8 @@ fn patched_page(address: Int) -> u8 {
 }
 
 // A full drive whose four groups then get one, three, two and two lone pages.
-fn patched_drive() -> Drive {
-  var drive = Drive(Options { capacity: 1000, page_size: 1, spare_percent: 200 })
+fn patched_drive(map_budget: ByteCount? = none) -> Drive {
+  var drive = Drive(Options { capacity: 1000, page_size: 1, spare_percent: 200, map_budget })
   for address in 0..1000 { drive.write(address, [u8(address % 251)]) }
   drive.flush()
   for address in patches {
@@ -329,7 +333,7 @@ test "a shrink rewrites the largest groups first, and only as many as it needs" 
 
   expect not drive.shrink(0)
   expect drive.report() is Report { map_bytes: 198, segments: 8, rewritten_pages: 744, .. }
-  expect drive.report() is Report { peak_map_bytes: 204, .. }
+  expect drive.report() is Report { peak_map_bytes: 204, flushes_over_budget: 0, .. }
   drive.expect_pages(address => patched_page(address))
 }
 
@@ -378,6 +382,114 @@ test "a rewrite's second reads aren't a report's extra reads" {
   expect not drive.shrink(0)
   expect 8 < drive.flash_reads() <= 16
   expect drive.report() is Report { rewritten_pages: 8, reads: 0, extra_reads: 0, .. }
+}
+
+test "a flush that takes the map over budget shrinks it" {
+  var drive = patched_drive(map_budget: 203)
+  expect_shrunk_to_203(drive.report())
+  expect format_reports([drive.report()]).words().list().last_items(3) == ["204", "1.51", "0"]
+  drive.expect_pages(address => patched_page(address))
+}
+
+test "neither a compaction nor an empty flush shrinks a map that's over budget" {
+  var drive = patched_drive(map_budget: 204)
+  expect drive.report() == patched_drive().report()
+  drive.compact()
+  drive.flush()
+  expect drive.report() is Report { map_bytes: 220, peak_map_bytes: 220, .. }
+  expect drive.report() is Report { rewritten_pages: 0, flushes_over_budget: 0, .. }
+  drive.expect_pages(address => patched_page(address))
+}
+
+expect patched_drive(map_budget: Int.max_value()).report() == patched_drive().report()
+
+fn write_amp(report: Report) -> Text? { report.write_amplification()?.to_fixed(2) }
+
+test "a group isn't rewritten again until a write to it is flushed" {
+  options = Options {
+    capacity: 12,
+    page_size: 1,
+    pages_per_block: 4,
+    spare_percent: 400,
+    buffer_pages: 12,
+    map_budget: 40,
+  }
+
+  var drive = Drive(options)
+  for address in 0..12 { drive.write(address, [u8(address)]) }
+  first = drive.report()
+  expect first is Report { map_bytes: 59, segments: 3, rewritten_pages: 12, flash_writes: 24, .. }
+  expect first.flushes_over_budget == 1
+
+  drive.flush()
+  expect not drive.shrink(40)
+  expect drive.report() == first
+
+  drive.write_and_flush([0])
+  second = drive.report()
+  expect second is Report { map_bytes: 64, segments: 4, rewritten_pages: 24, flash_writes: 37, .. }
+  expect second.flushes_over_budget == 2 and write_amp(second) == "2.85"
+  drive.expect_pages(address => if address == 0 { 'x' } else { u8(address) })
+}
+
+test "a budget that can't be met refuses no write, even with no spare flash" {
+  options = Options {
+    capacity: 7,
+    page_size: 1,
+    pages_per_block: 8,
+    spare_percent: 0,
+    buffer_pages: 1,
+    map_budget: 0,
+  }
+
+  var drive = Drive(options)
+  for n in 0..700 { drive.write(n % 7, [u8(n % 256)]) }
+
+  report = drive.report()
+  expect report is Report { mapped_addresses: 7, flushes_over_budget: 700, rewritten_pages: 21, .. }
+  expect report is Report { moved_pages: 4927, flash_writes: 5648, erases: 705, .. }
+  drive.expect_pages(address => u8((693 + address) % 256))
+}
+
+// Compares errors 0 and 4 on a drive that's filled, and then overwritten twice at random.
+fn aged_reports(map_budget: ByteCount?) -> List<Report> {
+  compare_errors(Options { capacity: 65_536, page_size: 1, map_budget }, [0, 4], (edit drive) => {
+    var newest = List.filled_by(65_536, address => u8(address % 251)), x = 1
+    for address, page in newest { drive.write(address, [page]) }
+    for n in 0..131_072 {
+      x = 48_271 * x % 2_147_483_647
+      newest[x % 65_536] = u8(n % 256)
+      drive.write(x % 65_536, [u8(n % 256)])
+    }
+
+    drive.expect_pages(address => newest[address])
+  })
+}
+
+test "an aged drive with no budget has a map about as large as a plain table" {
+  reports = aged_reports(none)
+  expect reports.map(row => row.map_bytes) == [288_180, 193_382]
+  expect reports.map(row => row.peak_map_bytes) == [290_808, 194_127]
+  expect reports.all(row => write_amp(row) == "2.22")
+}
+
+test "a budget holds an aged drive's map, at a cost in flash writes" {
+  reports = aged_reports(65_536)
+  expect reports.map(row => row.map_bytes) == [65_322, 65_336]
+  expect reports.map(row => row.peak_map_bytes) == [79_477, 73_540]
+  expect reports.map(row => row.rewritten_pages) == [385_024, 142_848]
+  expect write_amp(reports[0]) == "6.91" and write_amp(reports[1]) == "4.20"
+  expect reports.all(row => row.flushes_over_budget == 0)
+}
+
+test "a comparison's last flush keeps to the budget" {
+  options = Options { capacity: 256, page_size: 1, map_budget: 42 }
+  reports = compare_errors(options, [4], (edit drive) => {
+    for address in [0, 2] { drive.write_and_flush([address]) }
+    drive.write(4, "x")
+  })
+
+  expect reports is [Report { map_bytes: 41, peak_map_bytes: 47, rewritten_pages: 3, .. }]
 }
 
 type Address = Int where 0 <= it < 700

@@ -1,4 +1,4 @@
-// What a choice of error saves in RAM, and what it costs in flash reads.
+// What a choice of error or budget saves in RAM, and what it costs in flash reads and writes.
 
 import unicode
 
@@ -6,7 +6,7 @@ pub data Report {
   max_error: u8,
   // The map's segments and the index of its groups, without the allocator's own overhead.
   map_bytes: Int,
-  // The largest that the map has been between calls.
+  // The largest that the map has been between calls, or at the end of a flush before it shrank.
   peak_map_bytes: Int,
   // What a plain table would take, at four bytes for each of the drive's addresses.
   table_bytes: Int,
@@ -28,6 +28,8 @@ pub data Report {
   // Pages that were written again to shrink the map. Those that made room for them count as moved.
   rewritten_pages: Int,
   erases: Int,
+  // Flushes that left the map over its budget, even after shrinking it.
+  flushes_over_budget: Int,
 }
 
 // How many times smaller the map is than a plain table. It's below 1 if the map is larger.
@@ -47,7 +49,7 @@ pub fn Report.write_amplification(self) -> F64? {
 pub fn format_table(reports: [Report]) -> Text {
   headings: List<Text> = [
     "error", "segments", "map bytes", "smaller", "extra reads", "label bytes", "peak bytes",
-    "write amp",
+    "write amp", "over budget",
   ]
   unicode.format_table(
     [headings] + reports.map(cells),
@@ -65,5 +67,6 @@ fn cells(report: Report) -> List<Text> {
     report.label_bytes.with_commas(),
     report.peak_map_bytes.with_commas(),
     report.write_amplification().map(ratio => ratio.to_fixed(2)) else "-",
+    report.flushes_over_budget.with_commas(),
   ]
 }

@@ -18,6 +18,7 @@ pub type Store {
   pub readonly extra_reads: Int = 0,
   pub readonly moved_pages: Int = 0,
   pub readonly rewritten_pages: Int = 0,
+  pub readonly flushes_over_budget: Int = 0,
   pub readonly peak_map_bytes: i128,
 }
   claim @flash.label_reach == @map.max_error and @moving.page_size == @flash.page_size
@@ -231,6 +232,12 @@ pub fn Store.compact(edit self) {
   @note_peak()
 }
 
+// Shrinks the map to its budget after a flush's writes, and counts the flush if that falls short.
+pub fn Store.finish_flush(edit self, budget: Int?) {
+  @note_peak()
+  if budget is some(target) and not @shrink(target) { counter.add(edit @flushes_over_budget, 1) }
+}
+
 // Compacts the map and rewrites its largest groups, until it's within the target or no group is
 // worth rewriting. Returns whether it's within.
 pub fn Store.shrink(edit self, target: Int) -> Bool {
@@ -267,7 +274,7 @@ fn Store.read_group(edit self, index: Size) -> Batch {
 }
 
 // The peak leaves out the sizes that the map passes through while it's being changed.
-pub fn Store.note_peak(edit self) { @peak_map_bytes = max(@peak_map_bytes, @map.bytes) }
+fn Store.note_peak(edit self) { @peak_map_bytes = max(@peak_map_bytes, @map.bytes) }
 
 // Programs a run on the open block's next pages, and points the map at them.
 fn Store.place(edit self, run: [u32], pages: Batch, start: Size) {
