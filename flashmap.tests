@@ -432,6 +432,26 @@ test "a group isn't rewritten again until a write to it is flushed" {
   drive.expect_pages(address => if address == 0 { 'x' } else { u8(address) })
 }
 
+test "moving a group's pages doesn't make it worth rewriting again" {
+  options = Options {
+    capacity: 257,
+    page_size: 1,
+    pages_per_block: 7,
+    spare_percent: 0,
+    map_budget: 0,
+  }
+
+  var drive = Drive(options)
+  drive.write_and_flush(List.filled_by(257, address => address))
+  before = drive.report()
+  expect before.rewritten_pages == 256
+
+  // The second group has one page, so when a write moves more, the others are the first group's.
+  for _ in 0..50 { drive.write_and_flush([256]) }
+  expect drive.report().moved_pages > before.moved_pages + 50
+  expect drive.report().rewritten_pages == 256
+}
+
 test "a budget that can't be met refuses no write, even with no spare flash" {
   options = Options {
     capacity: 7,
@@ -515,6 +535,9 @@ type Checked {
   buffered: Set<Int> = Set(),
   flushed_pages: Int = 0,
   peak_map_bytes: Int = 0,
+  // With this, the drive is shrunk by hand after each flush that writes something.
+  shrink_target: ByteCount? = none,
+  missed_targets: Int = 0,
 }
 
 fn Checked.note_size(edit self) {
@@ -522,6 +545,11 @@ fn Checked.note_size(edit self) {
 }
 
 fn Checked.note_flush(edit self) {
+  if @shrink_target is some(target) and not @buffered.is_empty() {
+    @note_size()
+    if not @drive.shrink(target) { @missed_targets += 1 }
+  }
+
   @flushed_pages += @buffered.size
   @buffered.clear()
 }
@@ -567,7 +595,11 @@ fn Checked.apply(edit self, step: Step, edit rng: random.Rng) {
   expect report.moved_pages + report.rewritten_pages == report.flash_writes - @flushed_pages
 
   @note_size()
-  expect report.map_bytes == @drive.store.map.bytes and report.peak_map_bytes == @peak_map_bytes
+  expect report.map_bytes == @drive.store.map.bytes
+
+  // With a budget, the map can peak inside a flush, where only a drive that's shrunk by hand shows
+  // it.
+  if @drive.options.map_budget is none { expect report.peak_map_bytes == @peak_map_bytes }
 }
 
 fn Checked.expect_every_read(edit self) {
@@ -598,6 +630,25 @@ test "a drive agrees with a plain table" (seed: Int, steps: Steps) {
   for step in steps {
     checked.apply(step, edit rng)
     checked.expect_every_read()
+  }
+}
+
+test "a drive with a budget agrees with a plain table, and with one that's shrunk by hand" (
+  seed: Int,
+  steps: Steps,
+) {
+  var rng = random.new(seed)
+  options = random_options(edit rng)
+  map_budget = pick(edit rng, [0, 50, 150, 300, 600, 1500])
+  var budgeted = Checked { drive: Drive(Options { ..options, map_budget }) }
+  var by_hand = Checked { drive: Drive(options), shrink_target: map_budget }, same_rng = copy rng
+  for step in steps {
+    budgeted.apply(step, edit rng)
+    budgeted.expect_every_read()
+    by_hand.apply(step, edit same_rng)
+    by_hand.expect_every_read()
+    expect budgeted.drive.report()
+      == Report { ..by_hand.drive.report(), flushes_over_budget: by_hand.missed_targets }
   }
 }
 
