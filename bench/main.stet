@@ -1,7 +1,7 @@
-// Times a large drive, and checks every read against a plain table. Its argument is the drive's
-// capacity in pages.
+// Times a large drive, and checks every read against a plain table. Its arguments are the drive's
+// capacity in pages and, if it has one, the map's budget in bytes.
 
-import flashmap { Drive, Options, PageCount }
+import flashmap { ByteCount, Drive, Options, PageCount }
 import random
 
 // A workload writes extents of this many pages, twice the drive's size in all.
@@ -41,8 +41,9 @@ fn nanoseconds_each(start: MonotonicTime, count: Int) -> Int {
   (Clock.monotonic() - start).micros() * 1000 / count
 }
 
-fn run(workload: Workload, capacity: PageCount) {
-  var drive = Drive(Options { capacity, page_size: 8 })
+fn run(workload: Workload, options: Options) {
+  capacity = options.capacity
+  var drive = Drive(options)
   write_start = Clock.monotonic()
   newest = write_all(edit drive, workload, 2 * capacity)
   write_time = nanoseconds_each(write_start, 2 * capacity)
@@ -57,17 +58,21 @@ fn run(workload: Workload, capacity: PageCount) {
   Console.print(flashmap.format_reports([report]))
 }
 
-fn requested_capacity() -> PageCount? {
-  [argument] = Env.args() else return none
-  PageCount.of(try argument.to_int())
+fn requested_options() -> Options? {
+  arguments = Env.args()
+  if not (1 <= arguments.size <= 2) { return none }
+
+  var options = Options { capacity: try PageCount.of(try arguments[0].to_int()), page_size: 8 }
+  if arguments is [_, budget] { options.map_budget = try ByteCount.of(try budget.to_int()) }
+  options
 }
 
 fn main() -> u8 {
-  capacity = requested_capacity() else {
-    Log.line("usage: bench PAGES")
+  options = requested_options() else {
+    Log.line("usage: bench PAGES [BUDGET]")
     return 2
   }
 
-  for workload in Workload.all { run(workload, capacity) }
+  for workload in Workload.all { run(workload, options) }
   0
 }
