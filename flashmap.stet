@@ -60,6 +60,7 @@ pub type Drive { pub readonly options: Options, buffer: WriteBuffer, store: Stor
   claim @store.flash.pages_per_block == @options.pages_per_block
     and @store.flash.pages().size == flash_pages_for(@options)
   claim @store.is_settled()
+  claim @store.peak_map_bytes >= @store.map.bytes
   claim @buffer.count() < @options.buffer_pages
   claim every address in @buffer.batch.addresses() { address < @options.capacity }
   claim every pub method { @options == old @options }
@@ -75,6 +76,13 @@ pub type Drive { pub readonly options: Options, buffer: WriteBuffer, store: Stor
   }
   claim every pub method except [read, read_into] {
     @store.reads == old @store.reads and @store.extra_reads == old @store.extra_reads
+  }
+  claim every pub method { @store.peak_map_bytes >= old @store.peak_map_bytes }
+  claim every pub method except [write, flush] {
+    @store.flushes_over_budget == old @store.flushes_over_budget
+  }
+  claim every pub method except [shrink] {
+    if @options.map_budget is none { @store.rewritten_pages == old @store.rewritten_pages }
   }
 
 // What an address holds, or none if it was never written. Claims tie this to writes and reads.
@@ -135,6 +143,13 @@ pub fn Drive.write(edit self, address: Int, page: [u8]) fails Problem {
   claim if succeeds { @contents(address) == page }
   claim every other: Int {
     other == address or @contents(other) == (old self).contents(other)
+  }
+
+  // A write only leaves the buffer empty by flushing it.
+  claim if succeeds and @buffer.count() == 0 {
+    @store.has_kept_budget(old @store, @options.map_budget)
+  } else {
+    identical(@store, old @store)
   }
 
   @buffer.put(@checked_address(address, page.size), page)
@@ -200,6 +215,11 @@ pub fn Drive.flush(edit self) {
   claim never panics except [counter.add]
   claim terminates
   claim @buffer.count() == 0
+  claim if (old @buffer).count() > 0 {
+    @store.has_kept_budget(old @store, @options.map_budget)
+  } else {
+    identical(self, old self)
+  }
 
   flush_buffer(edit @buffer, edit @store, @options.map_budget)
 }
@@ -214,11 +234,21 @@ pub fn Drive.compact(edit self) {
   claim identical(@buffer, old @buffer) and identical(@store.flash, old @store.flash)
 
   @store.compact()
+  @store.note_peak()
 }
 
 // Compacts the map and rewrites its most fragmented groups on flash, as far as it takes to bring it
 // within `target` bytes. Returns whether it ended within. Buffered writes stay buffered.
-pub fn Drive.shrink(edit self, target: ByteCount) -> Bool { @store.shrink(target) }
+pub fn Drive.shrink(edit self, target: ByteCount) -> Bool {
+  claim never panics except [counter.add]
+  claim terminates
+  claim result == (@store.map.bytes <= target)
+  claim result or @store.map.has_nothing_to_rewrite()
+  claim if old @store.map.bytes <= target { identical(self, old self) }
+  claim identical(@buffer, old @buffer)
+
+  @store.shrink(target)
+}
 
 // Every page that has been read from flash so far, including to reclaim blocks and rewrite groups.
 pub fn Drive.flash_reads(self) -> Int { @store.flash.reads }
@@ -227,6 +257,9 @@ pub fn Drive.flash_reads(self) -> Int { @store.flash.reads }
 pub fn Drive.report(self) -> Report {
   claim result.reads == @store.reads and result.extra_reads == @store.extra_reads
   claim result.table_bytes == 4 * @options.capacity
+  claim result.map_bytes == @store.map.bytes and result.peak_map_bytes == @store.peak_map_bytes
+  claim result.rewritten_pages == @store.rewritten_pages
+    and result.flushes_over_budget == @store.flushes_over_budget
 
   census = @store.map.census()
   Report {
@@ -296,6 +329,15 @@ fn flush_buffer(edit buffer: WriteBuffer, edit target: Store, budget: ByteCount?
     target.stored(address)
       == ((old buffer.batch).page_for(address) else (old target).stored(address))
   }
+
+  claim if (old buffer).count() > 0 {
+    target.has_kept_budget(old target, budget)
+      and target.peak_map_bytes >= max(old target.peak_map_bytes, target.map.bytes)
+  } else {
+    identical(target, old target) and identical(buffer, old buffer)
+  }
+
+  claim if budget is none { target.rewritten_pages == old target.rewritten_pages }
 
   if buffer.count() == 0 { return }
 

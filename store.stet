@@ -57,6 +57,16 @@ pub spec fn Store.is_settled(self) -> Bool {
   }
 }
 
+// Since `before`, one flush has ended. It left the map within the budget, or else it left no group
+// worth rewriting and was counted.
+pub spec fn Store.has_kept_budget(self, before: Store, budget: Int?) -> Bool {
+  if budget is some(limit) and @map.bytes > limit {
+    @map.has_nothing_to_rewrite() and @flushes_over_budget == before.flushes_over_budget + 1
+  } else {
+    @flushes_over_budget == before.flushes_over_budget
+  }
+}
+
 pub fn Store.new(
   take map: AddressMap,
   block_count: Size,
@@ -141,9 +151,17 @@ pub fn Store.write(edit self, edit pages: Batch) {
     @stored(address) == ((old pages).page_for(address) else (old self).stored(address))
   }
 
+  claim address_map.has_noted(old @map.has_new_write, @map.has_new_write, (old pages).addresses())
+
   addresses = pages.sort()
   prove every address in addresses { address < @map.capacity } by {
     prove pages.page_for(address) is not none
+  }
+
+  prove every address: u32 {
+    addresses.has(address) == (old pages).addresses().has(address)
+  } by {
+    prove pages.page_for(address) == (old pages).page_for(address)
   }
 
   var done = 0
@@ -162,7 +180,14 @@ pub fn Store.write(edit self, edit pages: Batch) {
     done += run.size
   }
 
+  prove @map.has_new_write == old @map.has_new_write
   @map.note_writes(addresses)
+  proof noting_ignores_order(
+    old @map.has_new_write,
+    @map.has_new_write,
+    addresses,
+    (old pages).addresses(),
+  )
 }
 
 // Puts a run in the open block, in place of its addresses' older pages.
@@ -225,15 +250,20 @@ fn Store.make_room(edit self) {
 }
 
 pub fn Store.compact(edit self) {
-  claim guesses_of(@map) == guesses_of(old @map)
+  claim guesses_of(@map) == guesses_of(old @map) and @map.is_compacted()
   claim every address: u32 { @map.predictions(address).size <= 1 }
 
   @map.compact()
-  @note_peak()
 }
 
 // Shrinks the map to its budget after a flush's writes, and counts the flush if that falls short.
 pub fn Store.finish_flush(edit self, budget: Int?) {
+  proved require @is_settled()
+  claim @is_settled() and @has_shape_of(old self) and @has_kept_budget(old self, budget)
+  claim every address: u32 { @stored(address) == (old self).stored(address) }
+  claim @peak_map_bytes == max(old @peak_map_bytes, max(old @map.bytes, @map.bytes))
+  claim if budget is none { @rewritten_pages == old @rewritten_pages }
+
   @note_peak()
   if budget is some(target) and not @shrink(target) { counter.add(edit @flushes_over_budget, 1) }
 }
@@ -241,12 +271,28 @@ pub fn Store.finish_flush(edit self, budget: Int?) {
 // Compacts the map and rewrites its largest groups, until it's within the target or no group is
 // worth rewriting. Returns whether it's within.
 pub fn Store.shrink(edit self, target: Int) -> Bool {
+  proved require @is_settled()
+  claim @is_settled() and @has_shape_of(old self)
+  claim every address: u32 { @stored(address) == (old self).stored(address) }
+  claim result == (@map.bytes <= target) and (result or @map.has_nothing_to_rewrite())
+  claim if old @map.bytes <= target {
+    identical(self, old self)
+  } else {
+    @peak_map_bytes == max(old @peak_map_bytes, @map.bytes)
+  }
+
   if @map.bytes <= target { return true }
 
-  @map.compact()
+  @compact()
   while @map.bytes > target and @map.next_to_rewrite() is some(index) {
+    invariant @is_settled() and @has_shape_of(old self) and @map.is_compacted()
+    invariant every address: u32 { @stored(address) == (old self).stored(address) }
+
+    // A rewrite may enlarge the map, but it always leaves one group fewer with a new write.
+    decreases @map.has_new_write.count_of(true)
+
     @rewrite(index)
-    @map.compact()
+    @compact()
   }
 
   @note_peak()
@@ -255,6 +301,11 @@ pub fn Store.shrink(edit self, target: Int) -> Bool {
 
 // Writes a group's pages again, side by side, so that few lines can serve them all.
 fn Store.rewrite(edit self, index: Size) {
+  proved require @is_settled() and @map.is_worth_rewriting(index)
+  claim @is_settled() and @has_shape_of(old self)
+  claim every address: u32 { @stored(address) == (old self).stored(address) }
+  claim @map.has_new_write == (old @map.has_new_write).with_item_at(index, false)
+
   var pages = @read_group(index)
   counter.add(edit @rewritten_pages, pages.count())
   @write(edit pages)
@@ -263,8 +314,31 @@ fn Store.rewrite(edit self, index: Size) {
 
 // Reads the newest page of each of a group's addresses. These don't count as a caller's reads.
 fn Store.read_group(edit self, index: Size) -> Batch {
+  proved require index < @map.has_new_write.size
+  claim @flash.pages() == (old @flash).pages()
+    and @flash.fill_levels() == (old @flash).fill_levels()
+  claim every address in result.addresses() {
+    address / group_size == index and address < @map.capacity
+  }
+
+  claim result.page_size == @flash.page_size
+    and @flash.reads <= old @flash.reads + 2 * result.count()
+  claim every address: u32 {
+    result.page_for(address) == if address / group_size == index { @stored(address) } else { none }
+  }
+
+  first = index * group_size
   var pages = Batch(@flash.page_size), page = List.filled(@flash.page_size, u8(0))
-  for address in index * group_size..min((index + 1) * group_size, @map.capacity) {
+  for address in first..min(first + group_size, @map.capacity) {
+    invariant @flash.pages() == (old @flash).pages()
+      and @flash.fill_levels() == (old @flash).fill_levels()
+    invariant pages.page_size == @flash.page_size and pages.count() <= address - first
+    invariant every other in pages.addresses() { first <= other < address }
+    invariant @flash.reads <= old @flash.reads + 2 * pages.count()
+    invariant every other: u32 {
+      pages.page_for(other) == if first <= other < address { @stored(other) } else { none }
+    }
+
     guess = @map.guess(u32(address)) else continue
     _ = @fetch(guess, u32(address), edit page)
     pages.push(u32(address), page)
@@ -274,7 +348,7 @@ fn Store.read_group(edit self, index: Size) -> Batch {
 }
 
 // The peak leaves out the sizes that the map passes through while it's being changed.
-fn Store.note_peak(edit self) { @peak_map_bytes = max(@peak_map_bytes, @map.bytes) }
+pub fn Store.note_peak(edit self) { @peak_map_bytes = max(@peak_map_bytes, @map.bytes) }
 
 // Programs a run on the open block's next pages, and points the map at them.
 fn Store.place(edit self, run: [u32], pages: Batch, start: Size) {

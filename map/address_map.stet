@@ -20,11 +20,45 @@ pub type AddressMap {
   // The groups that have changed since the last compaction, which left all of the others flat.
   changed: Worklist,
   // Whether each group has been written to since it was last rewritten. A moved page doesn't count.
-  has_new_write: List<Bool>,
+  pub readonly has_new_write: List<Bool>,
   // Each group's `rewrite_score`, as of the last compaction.
   scores: Ranking,
 }
-  claim @groups.size * group_size >= @capacity
+  claim @groups.size == @capacity.ceil_div(group_size)
+  claim @changed.limit() == @groups.size
+    and @has_new_write.size == @groups.size
+    and @scores.size == @groups.size
+  claim @bytes == total_size(@groups)
+  claim every index, each_group in @groups {
+    @changed.has(index) or is_up_to_date(each_group, @has_new_write[index], @scores.score(index))
+  }
+
+spec fn total_size(groups: [Group]) -> Int { groups.sum(each_group => each_group.memory_size()) }
+
+proof fn total_size_fits(groups: [Group]) {
+  claim 0 <= total_size(groups) <= groups.size * (1 << 57)
+
+  sum_bounds(groups, each_group => each_group.memory_size(), 0, 1 << 57)
+}
+
+// The group is flat, and has the score that it should.
+spec fn is_up_to_date(candidate: Group, has_new_write: Bool, score: Int) -> Bool {
+  score == (if has_new_write and candidate.segments() > 2 { candidate.memory_size() } else { 0 })
+    and every offset: u8 { candidate.predictions(offset).size <= 1 }
+}
+
+// Nothing has changed since the last compaction.
+pub spec fn AddressMap.is_compacted(self) -> Bool {
+  every index: Int { not @changed.has(index) }
+}
+
+pub spec fn AddressMap.is_worth_rewriting(self, index: Int) -> Bool {
+  0 <= index < @groups.size and @has_new_write[index] and @groups[index].segments() > 2
+}
+
+pub spec fn AddressMap.has_nothing_to_rewrite(self) -> Bool {
+  every index: Int { not @is_worth_rewriting(index) }
+}
 
 // `overlaps` counts an address once for each segment that covers it from beneath a newer one.
 pub data Census { addresses: Int = 0, segments: Int = 0, overlaps: Int = 0, bytes: Int = 0 }
@@ -43,6 +77,13 @@ pub spec fn is_laid_over(before: [Int], after: [Int], page: Int, max_error: u8) 
   after.size > 0
     and (after[0] - page).abs() <= max_error
     and every layer in 1..after.size { before.has(after[layer]) }
+}
+
+// The groups of these addresses have a new write, and the others are as they were.
+pub spec fn has_noted(before: [Bool], after: [Bool], addresses: [u32]) -> Bool {
+  after.size == before.size and every index in 0..after.size {
+    after[index] == (before[index] or any address in addresses { address / group_size == index })
+  }
 }
 
 // With `compact_after`, a group compacts itself each time that it has learned that many pages.
@@ -157,6 +198,7 @@ fn AddressMap.learn_in_group(
   size_before = @groups[index].memory_size()
   add_lines(edit @groups[index], offsets, first_page, last_page, @max_error)
   if @compact_after is some(limit) { @groups[index].flatten_if_due(offsets.size, limit) }
+  proof total_size_fits(@groups)
   @bytes += @groups[index].memory_size() - size_before
   @changed.add(index)
 }
@@ -199,9 +241,20 @@ pub fn AddressMap.compact(edit self) {
     @predictions(address) == top((old self).predictions(address))
   }
 
+  claim @is_compacted()
+
   while @changed.pop() is some(index) {
+    invariant every i, each_group in @groups {
+      every offset: u8 {
+        top(each_group.predictions(offset)) == top((old @groups)[i].predictions(offset))
+      }
+    }
+
+    decreases @changed.count()
+
     size_before = @groups[index].memory_size()
     @groups[index].flatten()
+    proof total_size_fits(@groups)
     @bytes += @groups[index].memory_size() - size_before
     @scores.set(index, rewrite_score(@groups[index], @has_new_write[index]))
   }
@@ -212,11 +265,29 @@ fn rewrite_score(candidate: Group, has_new_write: Bool) -> Size {
   if has_new_write and candidate.segment_count() > 2 { candidate.memory_size() } else { 0 }
 }
 
-// The largest group that's worth rewriting, or the first in a tie. The map has to be compacted.
-pub fn AddressMap.next_to_rewrite(self) -> Size? { @scores.leader() }
+// The largest group that's worth rewriting, or the first in a tie.
+pub fn AddressMap.next_to_rewrite(self) -> Size? {
+  proved require @is_compacted()
+  claim if result is some(chosen) {
+    @is_worth_rewriting(chosen) and every index, other in @groups {
+      if @is_worth_rewriting(index) {
+        other.memory_size() + Int(index < chosen) <= @groups[chosen].memory_size()
+      }
+    }
+  } else {
+    @has_nothing_to_rewrite()
+  }
+
+  @scores.leader()
+}
 
 pub fn AddressMap.note_writes(edit self, addresses: [u32]) {
-  for address in addresses {
+  proved require every address in addresses { address < @capacity }
+  claim has_noted(old @has_new_write, @has_new_write, addresses)
+
+  for done, address in addresses {
+    invariant has_noted(old @has_new_write, @has_new_write, addresses[..done])
+
     index = address / group_size
     if not @has_new_write[index] {
       @has_new_write[index] = true
@@ -226,14 +297,21 @@ pub fn AddressMap.note_writes(edit self, addresses: [u32]) {
 }
 
 pub fn AddressMap.note_rewrite(edit self, index: Size) {
+  proved require index < @has_new_write.size
+  claim @has_new_write == (old @has_new_write).with_item_at(index, false)
+
   @has_new_write[index] = false
   @changed.add(index)
 }
 
 // Walks the whole map.
 pub fn AddressMap.census(self) -> Census {
+  claim result.bytes == @bytes
+
   var census = Census {}
-  for each_group in @groups {
+  for done, each_group in @groups {
+    invariant census.bytes == total_size(@groups[..done])
+
     var seen = Offsets(), entries = 0
     each_group.each_segment((_, covered) => {
       census.segments += 1

@@ -39,6 +39,11 @@ pub spec fn Group.lower_predictions(self, offset: u8) -> [Int] {
   predictions_in(segment_bytes(@bytes, @point_count), offset)
 }
 
+// How many segments the group has, including its points.
+pub spec fn Group.segments(self) -> Int {
+  @point_count + segments_in(segment_bytes(@bytes, @point_count))
+}
+
 // What's left of an offset's predictions when the hidden ones are dropped.
 pub spec fn top(predictions: [Int]) -> [Int] {
   if predictions.size == 0 { [] } else { [predictions[0]] }
@@ -62,10 +67,15 @@ pub fn Group.memory_size(self) -> Int { group_header_size + @bytes.size }
 
 // Points count as segments.
 pub fn Group.segment_count(self) -> Int {
+  claim result == @segments()
+
   var count = Int(@point_count), rest = @bytes[@segments_start()..]
   while not rest.is_empty() {
+    invariant are_segments(rest) and count + segments_in(rest) == @segments()
+    invariant count + rest.size <= @bytes.size
     decreases rest.size
 
+    proof first_segment(rest)
     rest = rest[segment_size(rest)..]
     count += 1
   }

@@ -52,6 +52,12 @@ spec fn are_segments(bytes: [u8]) -> Bool {
     or is_segment(bytes[..first_size(bytes)]) and are_segments(bytes[first_size(bytes)..])
 }
 
+spec fn segments_in(bytes: [u8]) -> Int {
+  decreases bytes.size
+
+  if bytes.size == 0 { 0 } else { 1 + segments_in(bytes[first_size(bytes)..]) }
+}
+
 spec fn predictions_in(bytes: [u8], offset: u8) -> [Int] {
   decreases bytes.size
 
