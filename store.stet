@@ -158,12 +158,6 @@ pub fn Store.write(edit self, edit pages: Batch) {
     prove pages.page_for(address) is not none
   }
 
-  prove every address: u32 {
-    addresses.has(address) == (old pages).addresses().has(address)
-  } by {
-    prove pages.page_for(address) == (old pages).page_for(address)
-  }
-
   var done = 0
   while done < addresses.size {
     invariant 0 <= done <= addresses.size and @is_settled() and @has_shape_of(old self)
@@ -180,7 +174,6 @@ pub fn Store.write(edit self, edit pages: Batch) {
     done += run.size
   }
 
-  prove @map.has_new_write == old @map.has_new_write
   @map.note_writes(addresses)
   proof noting_ignores_order(
     old @map.has_new_write,
@@ -285,7 +278,6 @@ pub fn Store.shrink(edit self, target: Int) -> Bool {
 
   @compact()
   while @map.bytes > target and @map.next_to_rewrite() is some(index) {
-    invariant @is_settled() and @has_shape_of(old self) and @map.is_compacted()
     invariant every address: u32 { @stored(address) == (old self).stored(address) }
 
     // A rewrite may enlarge the map, but it always leaves one group fewer with a new write.
@@ -333,8 +325,6 @@ fn Store.read_group(edit self, index: Size) -> Batch {
     invariant @flash.pages() == (old @flash).pages()
       and @flash.fill_levels() == (old @flash).fill_levels()
     invariant pages.page_size == @flash.page_size and pages.count() <= address - first
-    invariant every other in pages.addresses() { first <= other < address }
-    invariant @flash.reads <= old @flash.reads + 2 * pages.count()
     invariant every other: u32 {
       pages.page_for(other) == if first <= other < address { @stored(other) } else { none }
     }

@@ -37,8 +37,6 @@ spec fn total_size(groups: [Group]) -> Int { groups.sum(each_group => each_group
 
 proof fn total_size_fits(groups: [Group]) {
   claim 0 <= total_size(groups) <= groups.size * (1 << 57)
-
-  sum_bounds(groups, each_group => each_group.memory_size(), 0, 1 << 57)
 }
 
 // The group is flat, and has the score that it should.
@@ -191,10 +189,6 @@ fn AddressMap.learn_in_group(
   }
 
   index = run[0] / group_size
-  prove every address: u32 {
-    if address / group_size == index and offsets.has(u8(address % group_size)) { run.has(address) }
-  }
-
   size_before = @groups[index].memory_size()
   add_lines(edit @groups[index], offsets, first_page, last_page, @max_error)
   if @compact_after is some(limit) { @groups[index].flatten_if_due(offsets.size, limit) }
@@ -222,10 +216,6 @@ fn add_lines(edit target: Group, offsets: [u8], first_page: u32, last_page: u32,
 
   var done = 0
   while done < offsets.size {
-    invariant every offset: u8 {
-      offsets[..done].has(offset) or target.predictions(offset) == (old target).predictions(offset)
-    }
-
     decreases offsets.size - done
 
     found = line.fit(offsets[done..], u32(first_page + done), last_page, max_error)
@@ -285,9 +275,7 @@ pub fn AddressMap.note_writes(edit self, addresses: [u32]) {
   proved require every address in addresses { address < @capacity }
   claim has_noted(old @has_new_write, @has_new_write, addresses)
 
-  for done, address in addresses {
-    invariant has_noted(old @has_new_write, @has_new_write, addresses[..done])
-
+  for address in addresses {
     index = address / group_size
     if not @has_new_write[index] {
       @has_new_write[index] = true

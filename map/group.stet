@@ -72,10 +72,8 @@ pub fn Group.segment_count(self) -> Int {
   var count = Int(@point_count), rest = @bytes[@segments_start()..]
   while not rest.is_empty() {
     invariant are_segments(rest) and count + segments_in(rest) == @segments()
-    invariant count + rest.size <= @bytes.size
     decreases rest.size
 
-    proof first_segment(rest)
     rest = rest[segment_size(rest)..]
     count += 1
   }

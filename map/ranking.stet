@@ -37,11 +37,6 @@ pub fn Ranking.set(edit self, place: Size, score: Size) {
       other == node / 2 or @nodes[other] == winner(@nodes[2 * other], @nodes[2 * other + 1])
     }
 
-    invariant every leaf in @size..2 * @size {
-      @nodes[leaf]
-        == if leaf == @size + place { Entry { score, place } } else { (old @nodes)[leaf] }
-    }
-
     decreases node
 
     node /= 2
@@ -61,9 +56,7 @@ pub fn Ranking.leader(self) -> Size? {
     every place: Int { @score(place) == 0 }
   }
 
-  prove every node in 1..@nodes.size { is_no_worse(@nodes[1], @nodes[node]) } by {
-    root_wins(self, node)
-  }
+  prove every node in 1..@nodes.size { is_no_worse(@nodes[1], @nodes[node]) }
 
   root = try @nodes.get(1)
   proof entry_is_current(self, 1)
@@ -76,14 +69,6 @@ fn winner(a: Entry, b: Entry) -> Entry {
 
 fn is_no_worse(a: Entry, b: Entry) -> Bool {
   a.score > b.score or (a.score == b.score and a.place <= b.place)
-}
-
-proof fn root_wins(ranking: Ranking, node: Int) {
-  require 1 <= node < ranking.nodes.size
-  decreases node
-  claim is_no_worse(ranking.nodes[1], ranking.nodes[node])
-
-  if node > 1 { root_wins(ranking, node / 2) }
 }
 
 proof fn entry_is_current(ranking: Ranking, node: Int) {
