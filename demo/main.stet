@@ -1,10 +1,12 @@
 // A program that uses the package. It writes four patterns to a drive at several errors, reads
-// everything back, and prints what each error saved in RAM and cost in extra reads.
+// everything back, and prints what each error saved in RAM and cost in extra reads. Then it ages a
+// drive under several budgets, and prints what each one cost in flash writes.
 
-import flashmap { Drive, Options }
+import flashmap { ByteCount, Drive, Options, Report }
 import random
 
 const capacity = 65_536
+const budgets: List<ByteCount?> = [none, 131_072, 65_536, 32_768, 16_384, 8192]
 
 table Pattern | title: Str {
   sequential  | "Every address in order"
@@ -38,6 +40,26 @@ fn write_and_read_back(edit drive: Drive, addresses: [Int]) {
   for address in 0..capacity { _ = drive.read(address) }
 }
 
+// Fills a drive, and then overwrites it with single pages at random.
+fn aged_report(map_budget: ByteCount?) -> Report {
+  var drive = Drive(Options { capacity, page_size: 4, map_budget })
+  for address in addresses_for(:sequential) + addresses_for(:scattered) {
+    drive.write(address, u32(address).le_bytes())
+  }
+
+  drive.flush()
+  for address in 0..capacity { _ = drive.read(address) }
+  drive.report()
+}
+
+// The table of reports, with each row's budget on its left.
+fn print_budgets() {
+  labels: List<Text> = ["budget"] + budgets.map(budget => budget?.with_commas() else "none")
+  rows = flashmap.format_reports(budgets.map(budget => aged_report(budget)))
+  Console.print("A full drive, aged by single pages at random, under several budgets")
+  for i, row in rows.lines() { Console.print("{labels[i].pad_start(7)}  {row}") }
+}
+
 fn main() {
   for pattern in Pattern.all {
     addresses = addresses_for(pattern)
@@ -50,4 +72,6 @@ fn main() {
     Console.print(pattern.title)
     Console.print(flashmap.format_reports(reports))
   }
+
+  print_budgets()
 }
