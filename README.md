@@ -1,5 +1,5 @@
 # flashmap
-A Stet package that simulates a flash drive whose address map is a set of line segments, in place of one entry for each page. It reports what that saves in RAM, and what it costs in extra reads.
+A Stet package that simulates a flash drive whose address map is a set of line segments, in place of one entry for each page. It reports what that saves in RAM, and what it costs in extra reads. It can also hold the map within a RAM budget, and report what that costs in flash writes.
 
 Buffered writes are sorted and placed on consecutive pages, and lines are fitted that predict each one's page to within an error that you choose. Newer segments lie over older ones until a compaction flattens them. When a prediction misses, the label beside the page that it hit lists that page's neighbors, so a second read finds the right one.
 
@@ -27,10 +27,10 @@ fn main() {
 10: new
 11: never written
 12: old
-error  segments  map bytes  smaller  extra reads  label bytes
-    4         5        169    24.2x         0.0%           38
+error  segments  map bytes  smaller  extra reads  label bytes  peak bytes  write amp  over budget
+    4         5        169    24.2x         0.0%           38         169       1.00            0
 ```
-"Smaller" compares the map with a table of four bytes for each of the drive's addresses, and "label bytes" is the room that a label needs beside each flash page.
+"Smaller" compares the map with a table of four bytes for each of the drive's addresses, and "label bytes" is the room that a label needs beside each flash page. "Peak bytes" is the largest that the map has been between your calls, or at the end of a flush just before it shrinks. "Write amp" is the flash writes divided by those that were neither moved nor rewritten, and "over budget" counts the flushes that missed the budget.
 
 | Call | What it does |
 |-|-|
@@ -38,8 +38,9 @@ error  segments  map bytes  smaller  extra reads  label bytes
 | `drive.write(address, page)` | Buffers one page, and flushes if the buffer is full. |
 | `drive.read(address)` | Returns the newest page, or none if the address was never written. |
 | `drive.read_into(address, edit page)` | The same, into your own buffer. |
-| `drive.flush()` | Sorts the buffered writes, and puts them on flash. |
+| `drive.flush()` | Sorts the buffered writes, and puts them on flash. If there were any, it then shrinks the map to its budget. |
 | `drive.compact()` | Flattens the whole map. Parts of it are also flattened as they're written, unless `compact_after` is none. |
+| `drive.shrink(target)` | Shrinks the map toward a target of 0 bytes or more, and returns whether it ended within it. |
 | `drive.report()` | Gives the map's size, the extra reads and the other counts in report.stet. |
 | `drive.flash_reads()` | Counts every flash read so far. |
 | `compare_errors(options, errors, workload)` | Runs your workload on a new drive for each error, flushes it once, and returns the reports. |
@@ -56,16 +57,17 @@ A call fails, and changes nothing, if its address isn't on the drive or its page
 | `spare_percent` | 20 | The flash beyond the capacity. |
 | `buffer_pages` | 2,048 | The buffer is flushed when it holds this many different addresses. |
 | `compact_after` | 128 | A group of 256 addresses is compacted once this many of its pages have gone to flash since the last time. |
+| `map_budget` | None | The bytes that the map should stay within, from 0 up. |
 
 ## What to expect
 demo/main.stet compares errors on four write patterns. Build it with `stet build demo/main.stet -o tmp/demo`. This is its table for a drive that's written in order, with a third of its addresses skipped at random:
 
 ```text
-error  segments  map bytes  smaller  extra reads  label bytes
-    0     6,713     78,844     3.3x         0.0%            6
-    1     1,837     33,821     7.8x        51.4%           14
-    4       553     21,531    12.2x        76.9%           38
-   16       424     20,320    12.9x        80.7%          134
+error  segments  map bytes  smaller  extra reads  label bytes  peak bytes  write amp  over budget
+    0     6,713     78,844     3.3x         0.0%            6      78,844       1.00            0
+    1     1,837     33,821     7.8x        51.4%           14      33,821       1.00            0
+    4       553     21,531    12.2x        76.9%           38      21,531       1.00            0
+   16       424     20,320    12.9x        80.7%          134      20,320       1.00            0
 ```
 
 Each group of 256 addresses takes 32 bytes, plus 9 to 41 for a segment, or 5 for a lone page. So writes that are too scattered to share a group within one buffer give a map that's a little larger than a plain table.
@@ -81,21 +83,50 @@ bench/main.stet writes twice a drive's capacity, and then reads at random. These
 Some results can surprise you:
 - **`drive.report()` leaves out buffered writes, so flush first,** as `compare_errors` does. A drive with fewer addresses than `buffer_pages` (2,048 by default) never flushes by itself, and reports an empty map however much you write.
 - **A larger error can give a larger map,** as well as extra reads. One line over two regular strides needs a bitmap of its addresses, where two exact lines need none. One such pattern is 18.4x smaller at an error of 0, and 14.7x at 4.
-- **With `compact_after: none`, reads and writes get slower until you call `compact`,** so twice the workload takes up to four times as long. Four million writes and reads on 65,536 addresses took 73 s, against 2 s by default.
+- **With `compact_after: none` and no budget, reads and writes get slower until you call `compact`,** so twice the workload takes up to four times as long. Four million writes and reads on 65,536 addresses took 73 s, against 2 s by default.
 - **With very little spare flash, even writes in order move many pages.** With one spare page, each write moves almost a whole block.
 - **The map's size leaves out the allocator's overhead.** That adds about 20% for writes in order and 40% for scattered ones. A map that has shrunk keeps more: one that fell from 149 MB to 5.4 MB still held 34 MB.
 
+## Keeping to a budget
+An aged drive's map doesn't recover by itself. `drive.shrink(target)` trades flash writes for RAM:
+1. If the map is within the target, or equal to it, nothing changes.
+2. Otherwise the whole map is compacted.
+3. While it's over the target and a group of 256 addresses is worth rewriting, the one of those that takes the most bytes is rewritten, and the map is compacted again. A tie goes to the lowest addresses.
+
+A group is worth rewriting if it has more than two segments, counting lone pages, and a write of yours to it has been flushed since it was last rewritten. A rewrite reads the group's pages from flash, and places them as a flush would.
+
+With a `map_budget`, every flush that writes something ends by shrinking to it. This is the demo's table for a drive of 65,536 addresses that's filled, and then overwritten twice at random:
+
+```text
+ budget  error  segments  map bytes  smaller  extra reads  label bytes  peak bytes  write amp  over budget
+   none      4    16,352    196,325     1.3x        44.1%           38     196,325       2.23            0
+131,072      4    10,530    130,556     2.0x        42.5%           38     142,705       2.54            0
+ 65,536      4     4,081     65,244     4.0x        44.2%           38      73,281       4.18            0
+ 32,768      4     1,561     32,675     8.0x        24.8%           38      39,649       6.71            0
+ 16,384      4       481     16,344    16.0x         1.1%           38      20,269       9.27            0
+  8,192      4       471     16,571    15.8x         1.2%           38      21,938      11.63           96
+```
+
+- **A budget can be missed,** as the last one is. The flush is then counted as over budget, and no write is refused. A full group takes at least 41 bytes.
+- **A rewrite can enlarge a group when blocks are small or spare flash is scarce.** A segment never crosses a block, and a block that was reclaimed may have only a few pages free.
+- **The peak can be over the budget even if no flush is,** since a flush grows the map before it shrinks it. A compaction that you call can also take the map over budget, and rewrites nothing.
+- **The map's size leaves out the lists of groups to compact or rewrite.** Those take about 42 bytes for each group in this simulation.
+
+A shrink only works on the groups that have changed, so a budget suits a large drive too. With single pages at random and a budget of one byte for each address, the benchmark took 690 ns for each page put on flash with 2^18 addresses, and 510 ns with 2^23.
+
 ## What's proved
-For any options, and any order of writes, reads, flushes and compactions:
-- **A read returns the newest page that was written to its address,** whatever was flushed, compacted or moved since. An address that was never written reads as none.
+For any options, and any order of writes, reads, flushes, compactions and shrinks:
+- **A read returns the newest page that was written to its address,** whatever was flushed, compacted, moved or rewritten since. An address that was never written reads as none.
 - **A read takes at most two flash reads.** It takes the second only if the map's guess misses, which never happens with an error of 0. It takes none if the address is buffered or was never written.
 - **The guess that a read starts from is within the error in your options,** and the label at that page lists the right one.
+- **After a flush that writes something, the map is within your budget,** or else no group is worth rewriting and that flush is counted as over budget. Nothing else adds to that count, and a flush of an empty buffer changes nothing.
+- `shrink` says truly whether the map ended within the target, and only ends over it if no group is worth rewriting. It leaves the buffer alone, and changes nothing if the map was already within. With no budget, no other call adds to `rewritten_pages`.
 - A new segment covers only the addresses that were just written, and is within the error for each of them, as it's packed in the map. Later writes and compactions can hide or drop a prediction, but never change one.
 - After `compact`, no segment lies over another. It changes no guess, and leaves the buffer and the flash alone.
 - A read or a write is refused only for a bad address or page size, and a refused call changes nothing. So a write always finds room.
 - A drive has the flash that its options ask for, and `Drive(options)` is refused only if that's more than 2^32 pages.
-- Making a drive, `write`, `read`, `read_into`, `flush` and `compact` always end, and don't panic unless a count of reads, writes or erases passes 2^63. `read_into` doesn't allocate.
-- A report's `reads` counts exactly the reads that went to flash, and `extra_reads` those that went twice. Its `table_bytes` is four for each of the drive's addresses.
+- Making a drive, `write`, `read`, `read_into`, `flush`, `compact` and `shrink` always end, however little spare flash there is. They don't panic unless a count of reads, writes, erases or flushes passes 2^63. `read_into` doesn't allocate.
+- A report's `reads` counts exactly those of your reads that went to flash, and `extra_reads` those that went twice. Its `table_bytes` is four for each of the drive's addresses. Its `map_bytes` is the size that a budget or a target is compared with, and its `peak_map_bytes` is at least that and never falls.
 - Unless it fails, `compare_errors` makes one drive for each of your errors, in your order and with the rest of your options, and returns as many reports. It only takes a report from a drive that has no write left in its buffer.
 
 The claims are in flashmap.stet, where `Drive.contents` stands for what an address holds. The one about new segments is on `AddressMap.learn`, with those on `compact` and `Group.flatten`. In a project that uses the package, the first `stet prove` checks some of them again, which takes about half a minute.
@@ -103,11 +134,12 @@ The claims are in flashmap.stet, where `Drive.contents` stands for what an addre
 **Where the proofs stop.** They don't cover running out of memory, or how long a call takes. They take the claims of Stet's own libraries as given, such as its sort. A flash read is a call of the simulated flash's `read_page`, and that flash never fails or loses power.
 
 **Only tested:**
-- The other figures in a report, including the map's size, `label_bytes`, `overlaps` and `moved_pages`, and that the map's lists hold no spare capacity.
+- The other figures in a report, including the map's size, `label_bytes`, `overlaps`, `moved_pages`, `rewritten_pages`, the exact peak and the write amplification, and that a group's list holds no spare capacity.
+- That a shrink follows its three steps exactly: it rewrites the groups in that order, skips none and stops as soon as the map is within the target.
 - That the map is small: a regular stride takes one line, a larger error lets a line reach further, and a segment's set of addresses is packed in its shortest form.
 - That an option that's left out has its default.
 - That a drive flushes at exactly `buffer_pages`, and compacts at `compact_after`.
 - That each row of a comparison is the report that you'd get by running the workload yourself at that row's error and flushing once, and that a workload's failure ends it.
 - `format_reports`, and that `report` doesn't panic.
 
-Tests also compare drives of many shapes with a plain table, on generated workloads. No rule rests on a check at run time, since the `panic` calls that remain in the code are proved unreachable.
+Tests also compare drives of many shapes with a plain table, on generated workloads, and drives that have a budget with ones that are shrunk by hand. No rule rests on a check at run time, since the `panic` calls that remain in the code are proved unreachable.
