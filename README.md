@@ -129,7 +129,7 @@ For any options, and any order of writes, reads, flushes, compactions and shrink
 - A report's `reads` counts exactly those of your reads that went to flash, and `extra_reads` those that went twice. Its `table_bytes` is four for each of the drive's addresses. Its `map_bytes` is the size that a budget or a target is compared with, and its `peak_map_bytes` is at least that and never falls.
 - Unless it fails, `compare_errors` makes one drive for each of your errors, in your order and with the rest of your options, and returns as many reports. It only takes a report from a drive that has no write left in its buffer.
 
-The claims are in flashmap.stet, where `Drive.contents` stands for what an address holds. The one about new segments is on `AddressMap.learn`, with those on `compact` and `Group.flatten`. In a project that uses the package, the first `stet prove` checks some of them again, which takes about half a minute.
+The claims are in flashmap.stet, where `Drive.contents` stands for what an address holds. The one about new segments is on `AddressMap.learn`, with those on `compact` and `Group.flatten`. In a project that uses the package, the first `stet prove` checks some of them again, which takes about a minute.
 
 **Where the proofs stop.** They don't cover running out of memory, or how long a call takes. They take the claims of Stet's own libraries as given, such as its sort. A flash read is a call of the simulated flash's `read_page`, and that flash never fails or loses power.
 
