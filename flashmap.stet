@@ -39,9 +39,16 @@ pub data Options {
   compact_after: u32? = 128,
   // In bytes. Each flush that writes something ends by shrinking the map to this, if it can.
   map_budget: ByteCount? = none,
+  // The bytes that a label may take beside each page, from 6 up. If that's too few for the error, a
+  // label lists fewer neighbors, and a guess is off by no more than it lists on each side.
+  label_room: Int? = none,
 }
 
-pub type Problem = out_of_range(Int) | wrong_page_size(Int) | too_much_flash(Int)
+pub type Problem =
+  | out_of_range(Int)
+  | wrong_page_size(Int)
+  | too_much_flash(Int)
+  | too_little_label_room(Int)
 
 Problem is Shown {
   fn text(self) -> Text {
@@ -49,12 +56,14 @@ Problem is Shown {
       :out_of_range(address) => "the drive has no address {address}"
       :wrong_page_size(size) => "{size} bytes isn't the drive's page size"
       :too_much_flash(pages) => "the drive needs {pages} flash pages, and the limit is 2^32"
+      :too_little_label_room(room) =>
+        "a label needs at least {flash.min_label_size} bytes, and the room is {room}"
     }
   }
 }
 
 pub type Drive { pub readonly options: Options, buffer: WriteBuffer, store: Store }
-  claim @store.map.capacity == @options.capacity and @store.map.max_error == @options.max_error
+  claim @store.map.capacity == @options.capacity and @store.map.max_error <= @options.max_error
   claim @store.flash.page_size == @options.page_size
     and @buffer.batch.page_size == @options.page_size
   claim @store.flash.pages_per_block == @options.pages_per_block
@@ -116,22 +125,32 @@ spec fn flash_pages_for(options: Options) -> Int {
 pub fn Drive.new(options: Options) -> Drive fails Problem {
   claim never panics
   claim terminates
-  claim fails == (flash_pages_for(options) > 1 << 32)
+  claim fails
+    == (flash_pages_for(options) > 1 << 32 or (options.label_room is some(room) and room < 6))
   claim if succeeds {
     result.options == options and every address: Int { result.contents(address) is none }
   }
 
+  reach = label_reach(options)
   block_count =
     blocks.blocks_needed(options.capacity, options.pages_per_block, options.spare_percent)
   flash_pages = block_count * options.pages_per_block
   if flash_pages > max_flash_pages { fail :too_much_flash(flash_pages) }
 
-  map = AddressMap(options.capacity, options.max_error, options.compact_after)
+  // One label has to correct any miss, so the lines are fitted to within its reach.
+  map = AddressMap(options.capacity, reach, options.compact_after)
   Drive {
     options,
     buffer: WriteBuffer(options.page_size),
     store: Store(map, block_count, options.pages_per_block, options.page_size),
   }
+}
+
+// How many neighbors a label lists on each side.
+fn label_reach(options: Options) -> u8 fails Problem {
+  room = options.label_room else return options.max_error
+  if room < flash.min_label_size { fail :too_little_label_room(room) }
+  flash.reach_that_fits(options.max_error, options.pages_per_block, room)
 }
 
 // Writes one whole page. Reads see it at once, though it only reaches flash at the next flush.

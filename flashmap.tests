@@ -27,6 +27,7 @@ test "an option that's left out has its stated default" {
     buffer_pages: 2048,
     compact_after: 128,
     map_budget: none,
+    label_room: none,
   }
 }
 
@@ -141,21 +142,25 @@ test "a compaction leaves the buffer and the flash alone" {
   expect drive.read(5)?.utf8_lossy() == "y" and drive.flash_reads() == 0
 }
 
-test "a drive's guesses use all of the error in its options, and no more" {
-  max_error: u8 = each(0, 1, 2, 4, 16, 32)
-  var drive = Drive(Options { capacity: 256, page_size: 1, max_error })
-
-  // No line fits a sparse stretch and then a dense one. A new drive puts address i on page i.
+// Writes a sparse stretch and then a dense one, which no line fits. The drive has to be new, so
+// that address i goes on page i.
+fn Drive.worst_miss_on_a_bend(edit self) -> Int {
   addresses = List.filled_by(128, i => if i < 32 { i * 5 } else { 128 + i })
-  drive.write_and_flush(addresses)
+  @write_and_flush(addresses)
 
   var worst_miss = 0
   for page, address in addresses {
-    guess = drive.store.map.guess(u32(address)) else panic("it was flushed")
+    guess = @store.map.guess(u32(address)) else panic("it was flushed")
     worst_miss = max(worst_miss, (guess - page).abs())
   }
 
-  expect worst_miss == max_error
+  worst_miss
+}
+
+test "a drive's guesses use all of the error in its options, and no more" {
+  max_error: u8 = each(0, 1, 2, 4, 16, 32)
+  var drive = Drive(Options { capacity: 256, page_size: 1, max_error })
+  expect drive.worst_miss_on_a_bend() == max_error
   expect drive.report().label_bytes == 8 * Int(max_error) + 6
 }
 
@@ -298,8 +303,9 @@ fn patched_page(address: Int) -> u8 {
 }
 
 // A full drive whose four groups then get one, three, two and two lone pages.
-fn patched_drive(map_budget: ByteCount? = none) -> Drive {
-  var drive = Drive(Options { capacity: 1000, page_size: 1, spare_percent: 200, map_budget })
+fn patched_drive(map_budget: ByteCount? = none, label_room: Int? = none) -> Drive {
+  var drive =
+    Drive(Options { capacity: 1000, page_size: 1, spare_percent: 200, map_budget, label_room })
   for address in 0..1000 { drive.write(address, [u8(address % 251)]) }
   drive.flush()
   for address in patches {
@@ -510,6 +516,120 @@ test "a comparison's last flush keeps to the budget" {
   })
 
   expect reports is [Report { map_bytes: 41, peak_map_bytes: 47, rewritten_pages: 3, .. }]
+}
+
+test "a label that doesn't fit its room has as many neighbors as do, the same on each side" {
+  (label_room, label_bytes) = each<(Int?, Int)>(
+    (none, 134),
+    (Int.max_value(), 134),
+    (1000, 134),
+    (134, 134),
+    (133, 126),
+    (64, 62),
+    (14, 14),
+    (13, 6),
+    (6, 6),
+  )
+
+  report = Drive(Options { capacity: 4096, page_size: 1, max_error: 16, label_room }).report()
+  expect report.label_bytes == label_bytes and report.max_error == 16
+}
+
+test "a label that lists a whole block stays as it is if it fits" {
+  (label_room, label_bytes) = each<(Int, Int)>((66, 66), (65, 62))
+  options = Options {
+    capacity: 4096,
+    page_size: 1,
+    pages_per_block: 16,
+    max_error: 255,
+    label_room,
+  }
+
+  expect Drive(options).report().label_bytes == label_bytes
+}
+
+test "a room that no label fits is refused, and a comparison's workload never runs" {
+  room = each(5, 0, -1, Int.min_value())
+  options = Options { capacity: 100, page_size: 1, max_error: each(4, 0), label_room: room }
+  refusal = Problem.too_little_label_room(room)
+  expect "{refusal}" == "a label needs at least 6 bytes, and the room is {room}"
+  expect Drive(options) fails refusal
+
+  var runs = 0
+  expect compare_errors(options, [4, 0], (edit _) => { runs += 1 }) fails refusal
+  expect runs == 0
+  expect compare_errors(options, [], (edit _) => {}).is_empty()
+}
+
+expect Drive(Options { capacity: (1 << 32) - 1, label_room: 5 }) fails :too_little_label_room(5)
+
+test "a short label still corrects a near miss" {
+  var drive = Drive(Options { capacity: 256, page_size: 1, max_error: 16, label_room: 64 })
+  written = [0, 1, 2, 8, 9, 10]
+  for address in written { drive.write(address, [u8(100 + address)]) }
+  drive.flush()
+  for address in 0..=11 {
+    expect drive.read(address)?.first()
+      == if written.has(address) { u8(100 + address) } else { none }
+  }
+
+  expect drive.report()
+    is Report { map_bytes: 43, segments: 1, reads: 6, extra_reads: 3, label_bytes: 62, .. }
+}
+
+test "a guess is off by as much as a short label can correct, and no more" {
+  (label_room, reach) = each<(Int, Int)>((6, 0), (14, 1), (64, 7), (133, 15))
+  var drive = Drive(Options { capacity: 256, page_size: 1, max_error: 16, label_room })
+  expect drive.worst_miss_on_a_bend() == reach
+}
+
+test "a comparison gives each of its drives the same room" {
+  options = Options {
+    capacity: 1024,
+    page_size: 1,
+    spare_percent: 0,
+    buffer_pages: 512,
+    label_room: 32,
+  }
+
+  reports = compare_errors(options, [0, 2, 16], (edit drive) => {
+    for n in 0..3 * 1024 { drive.write(n % 1024, "x") }
+    for address in 0..1024 { _ = drive.read(address) }
+  })
+
+  expect reports.map(row => row.max_error) == [0, 2, 16]
+  expect reports.map(row => row.label_bytes) == [6, 22, 30]
+  for row in reports {
+    expect row is Report { map_bytes: 164, segments: 4, reads: 1024, extra_reads: 0, .. }
+    expect row is Report { flash_writes: 3072, erases: 7, .. }
+  }
+}
+
+test "pages with short labels are moved without loss" {
+  options = Options {
+    capacity: 7,
+    page_size: 1,
+    pages_per_block: 8,
+    spare_percent: 0,
+    buffer_pages: 1,
+    map_budget: 0,
+    label_room: 32,
+  }
+
+  var drive = Drive(options)
+  for n in 0..700 { drive.write(n % 7, [u8(n % 256)]) }
+
+  report = drive.report()
+  expect report is Report { label_bytes: 30, rewritten_pages: 21, moved_pages: 4927, .. }
+  expect report is Report { flash_writes: 5648, erases: 705, .. }
+  drive.expect_pages(address => u8((693 + address) % 256))
+}
+
+test "pages with short labels are rewritten without loss" {
+  var drive = patched_drive(map_budget: 203, label_room: 16)
+  expect drive.report().label_bytes == 14
+  expect_shrunk_to_203(drive.report())
+  drive.expect_pages(address => patched_page(address))
 }
 
 type Address = Int where 0 <= it < 700

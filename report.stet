@@ -3,6 +3,7 @@
 import unicode
 
 pub data Report {
+  // The one in the options, even if a short label keeps the guesses closer than that.
   max_error: u8,
   // The map's segments and the index of its groups, without the allocator's own overhead.
   map_bytes: Int,
@@ -10,7 +11,7 @@ pub data Report {
   peak_map_bytes: Int,
   // What a plain table would take, at four bytes for each of the drive's addresses.
   table_bytes: Int,
-  // The room that a label needs beside each flash page.
+  // What a label uses beside each flash page, which may be less than the room that it was given.
   label_bytes: Int,
   // Addresses that have reached flash.
   mapped_addresses: Int,

@@ -17,6 +17,13 @@ data Tag { address: u32, before: u8, after: u8 }
 // A block takes no memory until it's programmed.
 data Block { tags: List<Tag> = [], contents: List<u8> = [] }
 
+// Beside a real page, a label would hold its addresses, and a one-byte count for each side.
+const address_size = 4
+const counts_size = 2
+
+// This label lists only its own page.
+pub const min_label_size = address_size + counts_size
+
 pub type PageCount = Int where 1 <= it < 1 << 32
 
 pub type Flash {
@@ -247,9 +254,21 @@ pub fn Flash.erase(edit self, block: Size) {
   counter.add(edit @erases, 1)
 }
 
-// The bytes that a label would take beside a real page: its addresses, and a count for each side.
-// It lists only pages of its own block, however far it could reach.
-pub fn Flash.label_size(self) -> Int { min(2 * Int(@label_reach) + 1, @pages_per_block) * 4 + 2 }
+pub fn Flash.label_size(self) -> Int { label_size_at(@label_reach, @pages_per_block) }
+
+// The bytes that a label would take beside a real page. It lists only pages of its own block,
+// however far it could reach.
+fn label_size_at(reach: u8, pages_per_block: PageCount) -> Int {
+  min(2 * Int(reach) + 1, pages_per_block) * address_size + counts_size
+}
+
+// The farthest reach, up to the one that's wanted, whose label takes at most `room` bytes.
+pub fn reach_that_fits(wanted: u8, pages_per_block: PageCount, room: Int) -> u8 {
+  require room >= min_label_size
+
+  if label_size_at(wanted, pages_per_block) <= room { return wanted }
+  u8((room - min_label_size) / (2 * address_size))
+}
 
 // This is the label that's beside a page.
 pub spec fn Label.is_label_of(self, pages: [Page?], number: Int) -> Bool {
