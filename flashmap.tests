@@ -741,6 +741,7 @@ fn random_options(edit rng: random.Rng) -> Options {
     spare_percent: u16(pick(edit rng, [0, 10, 100])),
     buffer_pages: pick(edit rng, [1, 10, 100, 1000]),
     compact_after: if rng.chance(0.3) { none } else { u32(pick(edit rng, [0, 20, 128])) },
+    label_room: if rng.chance(0.5) { none } else { pick(edit rng, [6, 13, 14, 30, 64, 66, 134]) },
   }
 }
 
@@ -769,6 +770,63 @@ test "a drive with a budget agrees with a plain table, and with one that's shrun
     by_hand.expect_every_read()
     expect budgeted.drive.report()
       == Report { ..by_hand.drive.report(), flushes_over_budget: by_hand.missed_targets }
+  }
+}
+
+// The label that a room allows, found by trying each width in turn.
+fn slow_label(options: Options, room: Int) -> (u8, Int) {
+  full_size = 4 * min(2 * Int(options.max_error) + 1, options.pages_per_block) + 2
+  if full_size <= room { return (options.max_error, full_size) }
+
+  var each_side = 0
+  while 4 * (2 * (each_side + 1) + 1) + 2 <= room { each_side += 1 }
+  (u8(each_side), 4 * (2 * each_side + 1) + 2)
+}
+
+// The bytes that the largest label beside a live page takes, as read from a copy of the flash.
+fn Drive.largest_label(self) -> Int {
+  var chip = copy @store.flash, largest = 0
+  for address in 0..@options.capacity {
+    guess = @store.map.guess(u32(address)) else continue
+    home = chip.read_page(guess, (_, label) => label.find(u32(address))) else panic("it's listed")
+    size = chip.read_page(home, (_, label) => {
+      var first = home, last = home
+      while first > 0 and label.lists_page(first - 1) { first -= 1 }
+      while label.lists_page(last + 1) { last += 1 }
+      4 * Int(last - first + 1) + 2
+    })
+
+    largest = max(largest, size)
+  }
+
+  largest
+}
+
+test "a drive's labels fit its room, and it acts like one whose error is their reach" (
+  seed: Int,
+  steps: Steps,
+) {
+  var rng = random.new(seed)
+  room = 6 + rng.below(1 << rng.below(12))
+  map_budget: ByteCount? = if rng.chance(0.5) { none } else { pick(edit rng, [0, 150, 600]) }
+  options = Options { ..random_options(edit rng), map_budget, label_room: room }
+  (reach, label_bytes) = slow_label(options, room)
+
+  // If the full label fits, these two differ only in that one has no limit.
+  var limited = Checked { drive: Drive(options) }, same_rng = copy rng
+  var unlimited = Checked {
+    drive: Drive(Options { ..options, max_error: reach, label_room: none }),
+  }
+
+  for step in steps {
+    limited.apply(step, edit rng)
+    limited.expect_every_read()
+    unlimited.apply(step, edit same_rng)
+    unlimited.expect_every_read()
+    expect limited.drive.largest_label() <= label_bytes <= room
+    expect limited.drive.flash_reads() == unlimited.drive.flash_reads()
+    expect limited.drive.report()
+      == Report { ..unlimited.drive.report(), max_error: options.max_error, label_bytes }
   }
 }
 
