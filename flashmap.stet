@@ -64,6 +64,15 @@ Problem is Shown {
 
 pub type Drive { pub readonly options: Options, buffer: WriteBuffer, store: Store }
   claim @store.map.capacity == @options.capacity and @store.map.max_error <= @options.max_error
+  // A label that's cut short has as many neighbors as fit. Any other drive uses the whole error.
+  claim if @options.label_room is some(room) and room < full_label_bytes(@options) {
+    places = 2 * @store.map.max_error + 1
+    @store.flash.label_size() == bytes_to_list(places)
+      and bytes_to_list(places) <= room < bytes_to_list(places + 2)
+  } else {
+    @store.map.max_error == @options.max_error
+      and @store.flash.label_size() == full_label_bytes(@options)
+  }
   claim @store.flash.page_size == @options.page_size
     and @buffer.batch.page_size == @options.page_size
   claim @store.flash.pages_per_block == @options.pages_per_block
@@ -113,6 +122,22 @@ pub proof fn guesses_keep_to_the_error(drive: Drive, address: u32) {
   claim if drive.store.guess(address) is some(guess) {
     drive.store.home(address) is some(home) and (guess - home).abs() <= drive.options.max_error
   }
+}
+
+// On any drive, no label on flash takes more than the size that a report gives, or the room.
+pub proof fn labels_keep_to_the_room(drive: Drive, number: Int) {
+  claim if drive.store.flash.pages().get(number) is some(some(page)) {
+    size = bytes_to_list(page.last - page.first + 1)
+    size <= drive.store.flash.label_size()
+      and if drive.options.label_room is some(room) { size <= room }
+  }
+}
+
+spec fn bytes_to_list(pages: Int) -> Int { 4 * pages + 2 }
+
+// What a label takes if it has all the room that it wants.
+spec fn full_label_bytes(options: Options) -> Int {
+  bytes_to_list(min(2 * options.max_error + 1, options.pages_per_block))
 }
 
 // The capacity and its spare, rounded down to whole blocks, and two blocks more.
@@ -276,6 +301,7 @@ pub fn Drive.flash_reads(self) -> Int { @store.flash.reads }
 pub fn Drive.report(self) -> Report {
   claim result.reads == @store.reads and result.extra_reads == @store.extra_reads
   claim result.table_bytes == 4 * @options.capacity
+  claim result.max_error == @options.max_error and result.label_bytes == @store.flash.label_size()
   claim result.map_bytes == @store.map.bytes and result.peak_map_bytes == @store.peak_map_bytes
   claim result.rewritten_pages == @store.rewritten_pages
     and result.flushes_over_budget == @store.flushes_over_budget
