@@ -30,7 +30,7 @@ fn main() {
 error  segments  map bytes  smaller  extra reads  label bytes  peak bytes  write amp  over budget
     4         5        169    24.2x         0.0%           38         169       1.00            0
 ```
-"Smaller" compares the map with a table of four bytes for each of the drive's addresses, and "label bytes" is the room that a label needs beside each flash page. "Peak bytes" is the largest that the map has been between your calls, or at the end of a flush just before it shrinks. "Write amp" is the flash writes divided by those that were neither moved nor rewritten, and "over budget" counts the flushes that missed the budget.
+"Smaller" compares the map with a table of four bytes for each of the drive's addresses, and "label bytes" is what a label uses beside each flash page. "Peak bytes" is the largest that the map has been between your calls, or at the end of a flush just before it shrinks. "Write amp" is the flash writes divided by those that were neither moved nor rewritten, and "over budget" counts the flushes that missed the budget.
 
 | Call | What it does |
 |-|-|
@@ -58,6 +58,7 @@ A call fails, and changes nothing, if its address isn't on the drive or its page
 | `buffer_pages` | 2,048 | The buffer is flushed when it holds this many different addresses. |
 | `compact_after` | 128 | A group of 256 addresses is compacted once this many of its pages have gone to flash since the last time. |
 | `map_budget` | None | The bytes that the map should stay within, from 0 up. |
+| `label_room` | None | The bytes that a label may take beside each page, from 6 up. With less, making the drive fails. |
 
 ## What to expect
 demo/main.stet compares errors on four write patterns. Build it with `stet build demo/main.stet -o tmp/demo`. This is its table for a drive that's written in order, with a third of its addresses skipped at random:
@@ -114,19 +115,26 @@ With a `map_budget`, every flush that writes something ends by shrinking to it. 
 
 A shrink only works on the groups that have changed, so a budget suits a large drive too. With single pages at random and a budget of one byte for each address, the benchmark took 690 ns for each page put on flash with 2^18 addresses, and 510 ns with 2^23.
 
+## Fitting a label to your chip
+A full label takes four bytes for its own page and for each one within the error on either side, up to a block's pages in all, and two bytes more. That's 134 bytes at an error of 16. If it fits your `label_room`, or equals it, nothing changes. Otherwise a label has places for as many of its nearest neighbors as fit, the same number on each side. So 64 bytes give seven on each side, and the report's label bytes is 62.
+
+- **A short label also limits how far a guess may be off,** since a label can only correct a miss that it lists, and a read never takes a third flash read. The report still gives the error that you chose.
+- **So errors that don't fit the room all give the same map,** since their labels are cut to the same size. With 64 bytes, the demo's drive that skips a third of its addresses has 20,487 map bytes at an error of 7, 16 or 255. With no limit, it has 20,320 at 16.
+
 ## What's proved
 For any options, and any order of writes, reads, flushes, compactions and shrinks:
 - **A read returns the newest page that was written to its address,** whatever was flushed, compacted, moved or rewritten since. An address that was never written reads as none.
 - **A read takes at most two flash reads.** It takes the second only if the map's guess misses, which never happens with an error of 0. It takes none if the address is buffered or was never written.
 - **The guess that a read starts from is within the error in your options,** and the label at that page lists the right one.
+- **No label on flash takes more than your `label_room`,** or more than a report's `label_bytes`, whether its page was flushed, moved or rewritten. That figure is a full label's if there's no limit or it fits, and the lines are then fitted with your whole error. Otherwise it's the most that fits with the same number of neighbors on each side.
 - **After a flush that writes something, the map is within your budget,** or else no group is worth rewriting and that flush is counted as over budget. Nothing else adds to that count, and a flush of an empty buffer changes nothing.
 - `shrink` says truly whether the map ended within the target, and only ends over it if no group is worth rewriting. It leaves the buffer alone, and changes nothing if the map was already within. With no budget, no other call adds to `rewritten_pages`.
 - A new segment covers only the addresses that were just written, and is within the error for each of them, as it's packed in the map. Later writes and compactions can hide or drop a prediction, but never change one.
 - After `compact`, no segment lies over another. It changes no guess, and leaves the buffer and the flash alone.
 - A read or a write is refused only for a bad address or page size, and a refused call changes nothing. So a write always finds room.
-- A drive has the flash that its options ask for, and `Drive(options)` is refused only if that's more than 2^32 pages.
+- A drive has the flash that its options ask for, and `Drive(options)` is refused exactly when that's more than 2^32 pages or `label_room` is under 6.
 - Making a drive, `write`, `read`, `read_into`, `flush`, `compact` and `shrink` always end, however little spare flash there is. They don't panic unless a count of reads, writes, erases or flushes passes 2^63. `read_into` doesn't allocate.
-- A report's `reads` counts exactly those of your reads that went to flash, and `extra_reads` those that went twice. Its `table_bytes` is four for each of the drive's addresses. Its `map_bytes` is the size that a budget or a target is compared with, and its `peak_map_bytes` is at least that and never falls.
+- A report's `reads` counts exactly those of your reads that went to flash, and `extra_reads` those that went twice. Its `max_error` is the one that you chose, and its `table_bytes` is four for each of the drive's addresses. Its `map_bytes` is the size that a budget or a target is compared with, and its `peak_map_bytes` is at least that and never falls.
 - Unless it fails, `compare_errors` makes one drive for each of your errors, in your order and with the rest of your options, and returns as many reports. It only takes a report from a drive that has no write left in its buffer.
 
 The claims are in flashmap.stet, where `Drive.contents` stands for what an address holds. The one about new segments is on `AddressMap.learn`, with those on `compact` and `Group.flatten`. In a project that uses the package, the first `stet prove` checks some of them again, which takes about a minute.
@@ -134,9 +142,10 @@ The claims are in flashmap.stet, where `Drive.contents` stands for what an addre
 **Where the proofs stop.** They don't cover running out of memory, or how long a call takes. They take the claims of Stet's own libraries as given, such as its sort. A flash read is a call of the simulated flash's `read_page`, and that flash never fails or loses power.
 
 **Only tested:**
-- The other figures in a report, including the map's size, `label_bytes`, `overlaps`, `moved_pages`, `rewritten_pages`, the exact peak and the write amplification, and that a group's list holds no spare capacity.
+- The other figures in a report, including the map's size, `overlaps`, `moved_pages`, `rewritten_pages`, the exact peak and the write amplification, and that a group's list holds no spare capacity.
 - That a shrink follows its three steps exactly: it rewrites the groups in that order, skips none and stops as soon as the map is within the target.
 - That the map is small: a regular stride takes one line, a larger error lets a line reach further, and a segment's set of addresses is packed in its shortest form.
+- That a drive with room for a full label gives the same figures as one with no limit, and the message for a room that's too small.
 - That an option that's left out has its default.
 - That a drive flushes at exactly `buffer_pages`, and compacts at `compact_after`.
 - That each row of a comparison is the report that you'd get by running the workload yourself at that row's error and flushing once, and that a workload's failure ends it.
