@@ -126,7 +126,7 @@ For any options, and any order of writes, reads, flushes, compactions and shrink
 - **A read returns the newest page that was written to its address,** whatever was flushed, compacted, moved or rewritten since. An address that was never written reads as none.
 - **A read takes at most two flash reads.** It takes the second only if the map's guess misses, which never happens with an error of 0. It takes none if the address is buffered or was never written.
 - **The guess that a read starts from is within the error in your options,** and the label at that page lists the right one.
-- **No label on flash takes more than your `label_room`,** or more than a report's `label_bytes`, whether its page was flushed, moved or rewritten. That figure is a full label's if there's no limit or it fits, and the lines are then fitted with your whole error. Otherwise it's the most that fits with the same number of neighbors on each side.
+- **No label on flash takes more than your `label_room`,** or more than a report's `label_bytes`, whether its page was flushed, moved or rewritten. That figure is a full label's if there's no limit or it fits. Otherwise it's the most that fits with the same number of neighbors on each side.
 - **After a flush that writes something, the map is within your budget,** or else no group is worth rewriting and that flush is counted as over budget. Nothing else adds to that count, and a flush of an empty buffer changes nothing.
 - `shrink` says truly whether the map ended within the target, and only ends over it if no group is worth rewriting. It leaves the buffer alone, and changes nothing if the map was already within. With no budget, no other call adds to `rewritten_pages`.
 - A new segment covers only the addresses that were just written, and is within the error for each of them, as it's packed in the map. Later writes and compactions can hide or drop a prediction, but never change one.
@@ -145,6 +145,7 @@ The claims are in flashmap.stet, where `Drive.contents` stands for what an addre
 - The other figures in a report, including the map's size, `overlaps`, `moved_pages`, `rewritten_pages`, the exact peak and the write amplification, and that a group's list holds no spare capacity.
 - That a shrink follows its three steps exactly: it rewrites the groups in that order, skips none and stops as soon as the map is within the target.
 - That the map is small: a regular stride takes one line, a larger error lets a line reach further, and a segment's set of addresses is packed in its shortest form.
+- That guesses use all of the error that a label can correct.
 - That a drive with room for a full label gives the same figures as one with no limit, and the message for a room that's too small.
 - That an option that's left out has its default.
 - That a drive flushes at exactly `buffer_pages`, and compacts at `compact_after`.
