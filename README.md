@@ -122,27 +122,35 @@ A full label takes four bytes for its own page and for each one within the error
 - **So errors that don't fit the room all give the same map,** since their labels are cut to the same size. With 64 bytes, the demo's drive that skips a third of its addresses has 20,487 map bytes at an error of 7, 16 or 255. With no limit, it has 20,320 at 16.
 
 ## What's proved
-For any options, and any order of writes, reads, flushes, compactions and shrinks:
+For any valid options, and any order of writes, reads, flushes, compactions and shrinks:
 - **A read returns the newest page that was written to its address,** whatever was flushed, compacted, moved or rewritten since. An address that was never written reads as none.
 - **A read takes at most two flash reads.** It takes the second only if the map's guess misses, which never happens with an error of 0. It takes none if the address is buffered or was never written.
 - **The guess that a read starts from is within the error in your options,** and the label at that page lists the right one.
 - **No label on flash takes more than your `label_room`,** or more than a report's `label_bytes`, whether its page was flushed, moved or rewritten. That figure is a full label's if there's no limit or it fits. Otherwise it's the most that fits with the same number of neighbors on each side.
 - **After a flush that writes something, the map is within your budget,** or else no group is worth rewriting and that flush is counted as over budget. Nothing else adds to that count, and a flush of an empty buffer changes nothing.
-- `shrink` says truly whether the map ended within the target, and only ends over it if no group is worth rewriting. It leaves the buffer alone, and changes nothing if the map was already within. With no budget, no other call adds to `rewritten_pages`.
+- `shrink` returns true exactly when the map ends within the target, and only ends over it if no group is worth rewriting. It leaves the buffer alone, and changes nothing if the map was already within. With no budget, no other call adds to `rewritten_pages`.
 - A new segment covers only the addresses that were just written, and is within the error for each of them, as it's packed in the map. Later writes and compactions can hide or drop a prediction, but never change one.
 - After `compact`, no segment lies over another. It changes no guess, and leaves the buffer and the flash alone.
 - A read or a write is refused only for a bad address or page size, and a refused call changes nothing. So a write always finds room.
 - A drive has the flash that its options ask for, and `Drive(options)` is refused exactly when that's more than 2^32 pages or `label_room` is under 6.
 - Making a drive, `write`, `read`, `read_into`, `flush`, `compact` and `shrink` always end, however little spare flash there is. They don't panic unless a count of reads, writes, erases or flushes passes 2^63. `read_into` doesn't allocate.
-- A report's `reads` counts exactly those of your reads that went to flash, and `extra_reads` those that went twice. Its `max_error` is the one that you chose, and its `table_bytes` is four for each of the drive's addresses. Its `map_bytes` is the size that a budget or a target is compared with, and its `peak_map_bytes` is at least that and never falls.
-- Unless it fails, `compare_errors` makes one drive for each of your errors, in your order and with the rest of your options, and returns as many reports. It only takes a report from a drive that has no write left in its buffer.
+- Each of your reads that goes to flash adds one to a report's `reads`, and each that goes twice adds one to `extra_reads`. Nothing else changes those counts.
+- A report's `max_error` is the one that you chose, and its `table_bytes` is four for each of the drive's addresses. Its `map_bytes` is the size that a budget or a target is compared with, and its `peak_map_bytes` is at least that and never falls.
+- Unless it fails, `compare_errors` makes one drive for each of your errors, in your order and with the rest of your options, and returns as many reports. It never takes a report while a write is still buffered.
 
 The claims are in flashmap.stet, where `Drive.contents` stands for what an address holds. The one about new segments is on `AddressMap.learn`, with those on `compact` and `Group.flatten`. In a project that uses the package, the first `stet prove` checks some of them again, which takes about a minute.
 
-**Where the proofs stop.** They don't cover running out of memory, or how long a call takes. They take the claims of Stet's own libraries as given, such as its sort. A flash read is a call of the simulated flash's `read_page`, and that flash never fails or loses power.
+**Where the proofs stop:**
+- The rules about budgets and `shrink` go by the drive's own count of the map's bytes, and its own record of which groups it has rewritten. That those two are right is only tested.
+- A shrink that misses its target can leave the map larger than it was.
+- Valid options are those that their types allow. A capacity of 0, or a negative budget or target, panics in your own code, so check a number from input with `PageCount.of` or `ByteCount.of`.
+- The proofs don't cover running out of memory, or how long a call takes. They take the claims of Stet's own libraries as given, such as its sort.
+- A flash read is a call of the simulated flash's `read_page`, and that flash never fails or loses power.
 
 **Only tested:**
-- The other figures in a report, including the map's size, `overlaps`, `moved_pages`, `rewritten_pages`, the exact peak and the write amplification, and that a group's list holds no spare capacity.
+- That a new drive's counts start at zero.
+- The other figures in a report, including `overlaps`, `moved_pages`, `rewritten_pages`, the exact peak and the write amplification.
+- That a group's list of segments holds no spare capacity, which the map's size would miss.
 - That a shrink follows its three steps exactly: it rewrites the groups in that order, skips none and stops as soon as the map is within the target.
 - That the map is small: a regular stride takes one line, a larger error lets a line reach further, and a segment's set of addresses is packed in its shortest form.
 - That guesses use all of the error that a label can correct.
