@@ -370,14 +370,58 @@ test "a rewrite doesn't fill in a group's unwritten addresses" {
 }
 
 test "a shrink that leaves the map larger raises the peak" {
-  var drive = Drive(Options { capacity: 256, page_size: 1 })
+  var drive = Drive(Options { capacity: 256, page_size: 1, spare_percent: each(20, 200) })
   drive.write_and_flush(List.filled_by(256, address => address))
   drive.write_and_flush([10])
   expect drive.report().peak_map_bytes == 46
 
-  // Cutting a hole takes two bytes, and two segments aren't worth rewriting.
+  // Cutting a hole takes two bytes, and two segments in 48 bytes aren't worth rewriting.
   expect not drive.shrink(45)
   expect drive.report() is Report { map_bytes: 48, peak_map_bytes: 48, rewritten_pages: 0, .. }
+  drive.expect_pages(_ => 'x')
+}
+
+// A full drive on which every eighth address is then written again.
+fn striped_drive(map_budget: ByteCount? = none) -> Drive {
+  var drive = Drive(Options { capacity: 65_536, page_size: 1, map_budget })
+  for address in 0..65_536 { drive.write(address, [u8(address % 251)]) }
+  for address in 0..65_536 by 8 { drive.write(address, [255]) }
+  drive.flush()
+  drive
+}
+
+fn Drive.expect_stripes_mended(edit self) {
+  report = @report()
+  expect report is Report { map_bytes: 11_972, segments: 292, rewritten_pages: 56_320, .. }
+  expect report is Report { moved_pages: 0, flash_writes: 130_048, flushes_over_budget: 0, .. }
+  @expect_pages(address => if address % 8 == 0 { 255 } else { u8(address % 251) })
+}
+
+test "a shrink rewrites the groups of two segments that its compaction enlarged" {
+  var drive = striped_drive()
+  expect drive.report().map_bytes == 12_800
+  expect drive.shrink(12_000)
+  drive.expect_stripes_mended()
+  expect drive.report().peak_map_bytes == 12_800
+}
+
+test "a budget rewrites the groups of two segments that its compaction enlarged" {
+  var drive = striped_drive(map_budget: 12_000)
+  drive.expect_stripes_mended()
+  expect drive.report().peak_map_bytes == 12_548
+}
+
+test "a group of two segments is worth rewriting at 51 bytes, and not at 50" {
+  (third, bytes_before, expected) = each((3, 51, (44, 1, 5)), (2, 50, (50, 2, 0)))
+  var drive = Drive(Options { capacity: 256, page_size: 1, spare_percent: 200 })
+  drive.write_and_flush([0, 1, third])
+  drive.write_and_flush([100, 101])
+  expect drive.report().map_bytes == bytes_before and drive.report().segments == 2
+
+  expect not drive.shrink(0)
+  after = drive.report()
+  expect (after.map_bytes, after.segments, after.rewritten_pages) == expected
+  drive.expect_pages(address => if [0, 1, third, 100, 101].has(address) { 'x' } else { none })
 }
 
 test "a rewrite's second reads aren't a report's extra reads" {
