@@ -817,6 +817,26 @@ test "a drive with a budget agrees with a plain table, and with one that's shrun
   }
 }
 
+// One block holds all of these writes, so a rewrite can always make the full group one plain line.
+test "however a full group is overwritten, a shrink can bring it within two plain lines" (
+  seed: Int,
+) {
+  var rng = random.new(seed)
+  max_error = u8(pick(edit rng, [0, 1, 4, 255]))
+  var drive = Drive(Options { capacity: 256, page_size: 1, pages_per_block: 4096, max_error })
+  drive.write_and_flush(List.filled_by(256, address => address))
+  for _ in 0..1 + rng.below(3) {
+    (start, stride, is_regular) = (rng.below(256), 1 + rng.below(16), rng.chance(0.5))
+    for address in start..256 by stride {
+      if is_regular or rng.chance(0.5) { drive.write(address, "x") }
+    }
+
+    drive.flush()
+  }
+
+  expect drive.shrink(50)
+}
+
 // The label that a room allows, found by trying each width in turn.
 fn slow_label(options: Options, room: Int) -> (u8, Int) {
   full_size = 4 * min(2 * Int(options.max_error) + 1, options.pages_per_block) + 2

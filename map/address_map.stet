@@ -41,8 +41,12 @@ proof fn total_size_fits(groups: [Group]) {
 
 // The group is flat, and has the score that it should.
 spec fn is_up_to_date(candidate: Group, has_new_write: Bool, score: Int) -> Bool {
-  score == (if has_new_write and candidate.segments() > 2 { candidate.memory_size() } else { 0 })
+  score == (if has_new_write and is_fragmented(candidate) { candidate.memory_size() } else { 0 })
     and every offset: u8 { candidate.predictions(offset).size <= 1 }
+}
+
+spec fn is_fragmented(candidate: Group) -> Bool {
+  candidate.segments() > 2 or (candidate.segments() == 2 and candidate.memory_size() > 50)
 }
 
 // Nothing has changed since the last compaction.
@@ -51,7 +55,7 @@ pub spec fn AddressMap.is_compacted(self) -> Bool {
 }
 
 pub spec fn AddressMap.is_worth_rewriting(self, index: Int) -> Bool {
-  0 <= index < @groups.size and @has_new_write[index] and @groups[index].segments() > 2
+  0 <= index < @groups.size and @has_new_write[index] and is_fragmented(@groups[index])
 }
 
 pub spec fn AddressMap.has_nothing_to_rewrite(self) -> Bool {

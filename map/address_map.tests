@@ -135,15 +135,18 @@ fn slow_next_to_rewrite(map: AddressMap, written: Set<Int>) -> Int? {
   for index, each_group in map.groups {
     var segments = 0
     each_group.each_segment((_, _) => { segments += 1 })
-    if written.has(index) and segments > 2 and each_group.memory_size() > most_bytes {
-      (best, most_bytes) = (index, each_group.memory_size())
+    size = each_group.memory_size()
+    if written.has(index)
+        and (segments > 2 or (segments == 2 and size > 50))
+        and size > most_bytes {
+      (best, most_bytes) = (index, size)
     }
   }
 
   best
 }
 
-test "the next group to rewrite is the largest with a new write and over two segments" (seed: Int) {
+test "the next group to rewrite is the largest that's worth rewriting" (seed: Int) {
   var rng = random.new(seed), map = AddressMap(test_capacity, 16), written = Set<Int>()
   for number in 0..40 {
     run = random_run(edit rng)
