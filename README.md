@@ -94,7 +94,7 @@ An aged drive's map doesn't recover by itself. `drive.shrink(target)` trades fla
 2. Otherwise the whole map is compacted.
 3. While it's over the target and a group of 256 addresses is worth rewriting, the one of those that takes the most bytes is rewritten, and the map is compacted again. A tie goes to the lowest addresses.
 
-A group is worth rewriting if it has more than two segments, counting lone pages, and a write of yours to it has been flushed since it was last rewritten. A rewrite reads the group's pages from flash, and places them as a flush would.
+A group is worth rewriting if it has more than two segments, counting lone pages, or has two and takes more than the 50 bytes of a group with two plain lines. Either way, a write of yours to it has to have been flushed since it was last rewritten. A rewrite reads the group's pages from flash, and places them as a flush would.
 
 With a `map_budget`, every flush that writes something ends by shrinking to it. This is the demo's table for a drive of 65,536 addresses that's filled, and then overwritten twice at random:
 

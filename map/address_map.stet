@@ -10,6 +10,9 @@ import ../order { ascends }
 
 pub const group_size = 256
 
+// What a group takes with two lines that each cover a regular stride.
+const two_plain_lines_size = 50
+
 pub type AddressMap {
   pub readonly capacity: Size,
   pub readonly max_error: u8,
@@ -256,7 +259,10 @@ pub fn AddressMap.compact(edit self) {
 
 // A group's size if it's worth rewriting, and otherwise 0.
 fn rewrite_score(candidate: Group, has_new_write: Bool) -> Size {
-  if has_new_write and candidate.segment_count() > 2 { candidate.memory_size() } else { 0 }
+  if not has_new_write { return 0 }
+
+  (segments, size) = (candidate.segment_count(), candidate.memory_size())
+  if segments > 2 or (segments == 2 and size > two_plain_lines_size) { size } else { 0 }
 }
 
 // The largest group that's worth rewriting, or the first in a tie.
