@@ -109,7 +109,10 @@ With a `map_budget`, every flush that writes something ends by shrinking to it. 
 ```
 
 - **A budget can be missed,** as the last one is. The flush is then counted as over budget, and no write is refused. A full group takes at least 41 bytes.
-- **A rewrite can enlarge a group when blocks are small or spare flash is scarce.** A segment never crosses a block, and a block that was reclaimed may have only a few pages free.
+- **A shrink that misses can leave the map larger than it found it,** since no step is undone. That happens when:
+  - The compaction cuts holes in a line, and its group isn't worth rewriting. A full group with one page written again goes from 46 bytes to 48.
+  - A rewrite is split between blocks, which a segment never crosses. That's likeliest when blocks are small, or when spare flash is so scarce that a reclaimed block has only a few pages free. The pages that are moved to make room can add segments to other groups too.
+  - A group's addresses take fewer bytes as they were written than sorted together. At an error of 0, every fifth address, every seventh and one lone page take 55 bytes apart, and 208 once they're rewritten.
 - **The peak can be over the budget even if no flush is,** since a flush grows the map before it shrinks it. A compaction that you call can also take the map over budget, and rewrites nothing.
 - **The map's size leaves out the lists of groups to compact or rewrite.** Those take about 42 bytes for each group in this simulation.
 

@@ -381,6 +381,29 @@ test "a shrink that leaves the map larger raises the peak" {
   drive.expect_pages(_ => 'x')
 }
 
+test "a rewrite can enlarge a group whose pages fit fewer lines apart than together" {
+  var drive = Drive(Options { capacity: 256, page_size: 1, max_error: 0 })
+  for stride in [5, 7] {
+    drive.write_and_flush(List.filled_by(255 / stride + 1, i => i * stride))
+  }
+
+  drive.write_and_flush([1])
+  expect drive.report().map_bytes == 55
+
+  expect not drive.shrink(54)
+  expect drive.report() is Report { map_bytes: 208, rewritten_pages: 82, moved_pages: 0, .. }
+}
+
+test "a rewrite can enlarge a group that it splits between blocks" {
+  var drive = Drive(Options { capacity: 256, page_size: 1, pages_per_block: 4 })
+  for first in [0, 4, 8] { drive.write_and_flush(List.filled_by(4, i => first + i)) }
+  drive.write_and_flush([255])
+  expect drive.report().map_bytes == 64
+
+  expect not drive.shrink(63)
+  expect drive.report() is Report { map_bytes: 68, rewritten_pages: 13, moved_pages: 0, .. }
+}
+
 // A full drive on which every eighth address is then written again.
 fn striped_drive(map_budget: ByteCount? = none) -> Drive {
   var drive = Drive(Options { capacity: 65_536, page_size: 1, map_budget })
