@@ -164,6 +164,45 @@ test "a drive's guesses use all of the error in its options, and no more" {
   expect drive.report().label_bytes == 8 * Int(max_error) + 6
 }
 
+// Writes the addresses in order and flushes, and then reads every address once.
+fn report_after_reading(options: Options, written: [Int]) -> Report {
+  var drive = Drive(options)
+  for address in written { drive.write(address, [u8(address % 251)]) }
+  drive.flush()
+  is_written = Set.of(written)
+  drive.expect_pages(address => if is_written.has(address) { u8(address % 251) } else { none })
+  drive.report()
+}
+
+test "one line serves a whole group if any first guess within the error lets it" {
+  (max_error, label_room, segments, map_bytes) = each<(u8, Int?, Int, Int)>(
+    (2, none, 256, 18_176),
+    (16, 22, 256, 18_176),
+    (1, none, 4096, 45_056),
+  )
+
+  report = report_after_reading(
+    Options { capacity: 65_536, page_size: 1, max_error, label_room },
+    List.filled_by(65_536, address => address).filter(address => address % 16 < 8),
+  )
+
+  expect report.segments == segments and report.map_bytes == map_bytes
+}
+
+test "a line's first guess can be a later page" {
+  options = Options { capacity: 256, page_size: 1, max_error: 1 }
+  expect report_after_reading(options, [0, 1, 2, 3, 20])
+    is Report { segments: 1, map_bytes: 43, reads: 5, extra_reads: 3, .. }
+}
+
+test "a line's first guess can be an earlier page, but only if that's in its run" {
+  options = Options { capacity: 512, page_size: 1, max_error: 1 }
+  expect report_after_reading(options, [0, 256, 286, 316, 317, 318, 319])
+    is Report { segments: 2, map_bytes: 82, reads: 7, extra_reads: 4, .. }
+  expect report_after_reading(options, [256, 286, 316, 317, 318, 319])
+    is Report { segments: 2, map_bytes: 81, reads: 6, extra_reads: 3, .. }
+}
+
 test "a report asks for no more label room than a block's pages can fill" {
   (pages_per_block, max_error, listed) = each<(PageCount, u8, Int)>((16, 16, 16), (256, 255, 256))
   drive = Drive(Options { capacity: 4096, page_size: 1, pages_per_block, max_error })
@@ -561,17 +600,17 @@ fn aged_reports(map_budget: ByteCount?) -> List<Report> {
 
 test "an aged drive with no budget has a map about as large as a plain table" {
   reports = aged_reports(none)
-  expect reports.map(row => row.map_bytes) == [288_180, 193_382]
-  expect reports.map(row => row.peak_map_bytes) == [290_808, 194_127]
+  expect reports.map(row => row.map_bytes) == [288_180, 193_200]
+  expect reports.map(row => row.peak_map_bytes) == [290_808, 193_920]
   expect reports.all(row => write_amp(row) == "2.22")
 }
 
 test "a budget holds an aged drive's map, at a cost in flash writes" {
   reports = aged_reports(65_536)
-  expect reports.map(row => row.map_bytes) == [65_322, 65_336]
-  expect reports.map(row => row.peak_map_bytes) == [79_477, 73_540]
-  expect reports.map(row => row.rewritten_pages) == [385_024, 142_848]
-  expect write_amp(reports[0]) == "6.91" and write_amp(reports[1]) == "4.20"
+  expect reports.map(row => row.map_bytes) == [65_322, 65_516]
+  expect reports.map(row => row.peak_map_bytes) == [79_477, 73_474]
+  expect reports.map(row => row.rewritten_pages) == [385_024, 141_312]
+  expect write_amp(reports[0]) == "6.91" and write_amp(reports[1]) == "4.12"
   expect reports.all(row => row.flushes_over_budget == 0)
 }
 
