@@ -2,7 +2,7 @@
 // where each one is to within `max_error` pages.
 
 import ./group { Group, top }
-import ./line
+import ./line { Span }
 import ./offsets { Offsets }
 import ./ranking { Ranking }
 import ./worklist { Worklist }
@@ -135,12 +135,12 @@ pub fn AddressMap.learn(edit self, run: [u32], first_page: u32) {
     run.has(address) or is_kept((old self).predictions(address), @predictions(address))
   }
 
-  last_page = u32(first_page + run.size - 1)
+  span = Span { first: first_page, last: u32(first_page + run.size - 1) }
   var offsets = [u8(0); group_size], done = 0
   while done < run.size {
     invariant every i in 0..done {
       is_laid_over((old self).predictions(run[i]), @predictions(run[i]), first_page + i, @max_error)
-        and first_page <= @predictions(run[i])[0] <= last_page
+        and span.first <= @predictions(run[i])[0] <= span.last
     }
 
     invariant every address: u32 {
@@ -150,7 +150,7 @@ pub fn AddressMap.learn(edit self, run: [u32], first_page: u32) {
     decreases run.size - done
 
     count = leading_offsets(run[done..], edit offsets)
-    @learn_in_group(run[done..done + count], offsets[..count], u32(first_page + done), last_page)
+    @learn_in_group(run[done..done + count], offsets[..count], u32(first_page + done), span)
     done += count
   }
 }
@@ -174,21 +174,15 @@ inline fn leading_offsets(run: [u32], edit offsets: [u8; group_size]) -> Size {
   run.size
 }
 
-fn AddressMap.learn_in_group(
-  edit self,
-  run: [u32],
-  offsets: [u8],
-  first_page: u32,
-  last_page: u32,
-) {
+fn AddressMap.learn_in_group(edit self, run: [u32], offsets: [u8], first_page: u32, span: Span) {
   proved require 1 <= run.size <= group_size and offsets.size == run.size
   proved require ascends(run) and run[run.size - 1] < @capacity
   proved require every i in 0..run.size { run[i] == run[0] / group_size * group_size + offsets[i] }
-  proved require first_page + run.size - 1 <= last_page
+  proved require span.first <= first_page and first_page + run.size - 1 <= span.last
   claim @max_error == old @max_error and @capacity == old @capacity
   claim every i, address in run {
     is_laid_over((old self).predictions(address), @predictions(address), first_page + i, @max_error)
-      and first_page <= @predictions(address)[0] <= last_page
+      and span.first <= @predictions(address)[0] <= span.last
   }
 
   claim every address: u32 {
@@ -197,7 +191,7 @@ fn AddressMap.learn_in_group(
 
   index = run[0] / group_size
   size_before = @groups[index].memory_size()
-  add_lines(edit @groups[index], offsets, first_page, last_page, @max_error)
+  add_lines(edit @groups[index], offsets, first_page, span, @max_error)
   if @compact_after is some(limit) { @groups[index].flatten_if_due(offsets.size, limit) }
   proof total_size_fits(@groups)
   @bytes += @groups[index].memory_size() - size_before
@@ -205,16 +199,16 @@ fn AddressMap.learn_in_group(
 }
 
 // Adds as many lines as it takes to serve all of the offsets.
-fn add_lines(edit target: Group, offsets: [u8], first_page: u32, last_page: u32, max_error: u8) {
-  proved require offsets.size <= group_size and first_page + offsets.size - 1 <= last_page
-  proved require ascends(offsets)
+fn add_lines(edit target: Group, offsets: [u8], first_page: u32, span: Span, max_error: u8) {
+  proved require offsets.size <= group_size and ascends(offsets)
+  proved require span.first <= first_page and first_page + offsets.size - 1 <= span.last
   claim every i, offset in offsets {
     is_laid_over(
       (old target).predictions(offset),
       target.predictions(offset),
       first_page + i,
       max_error,
-    ) and first_page <= target.predictions(offset)[0] <= last_page
+    ) and span.first <= target.predictions(offset)[0] <= span.last
   }
 
   claim every offset: u8 {
@@ -225,7 +219,7 @@ fn add_lines(edit target: Group, offsets: [u8], first_page: u32, last_page: u32,
   while done < offsets.size {
     decreases offsets.size - done
 
-    found = line.fit(offsets[done..], u32(first_page + done), last_page, max_error)
+    found = line.fit(offsets[done..], u32(first_page + done), span, max_error)
     target.add(found.line, offsets[done..done + found.count])
     done += found.count
   }

@@ -116,6 +116,72 @@ test "every segment is within the error, and each address finds its newest run" 
   for address, guess in guesses { expect map.guess(u32(address)) == guess }
 }
 
+fn slow_guess(first_guess: Int, slope: Int, distance: Int) -> Int {
+  first_guess + (distance * slope + 128) / 256
+}
+
+// How many addresses a line serves from `run[start]` on, where `run[i]` is on page i.
+fn slow_length(run: [u32], start: Int, first_guess: Int, slope: Int, max_error: u8) -> Int {
+  for page in start..run.size {
+    guess = slow_guess(first_guess, slope, run[page] - run[start])
+    is_served = (guess - page).abs() <= max_error and 0 <= guess < run.size
+    if not is_served or run[page] / 256 != run[start] / 256 { return page - start }
+  }
+
+  run.size - start
+}
+
+// Tries every first guess and every slope, and returns the best line's guesses.
+fn slow_line(run: [u32], start: Int, max_error: u8) -> List<Int> {
+  var lines = List<(Int, Int, Int)>()
+  for first_guess in start - max_error..=start + max_error {
+    for slope in 1..=256 {
+      lines.push((slow_length(run, start, first_guess, slope, max_error), first_guess, slope))
+    }
+  }
+
+  longest = lines.map(((length, _, _)) => length).max() else panic("there are lines")
+  width = Int(run[start + longest - 1] - run[start])
+  chord = if width == 0 { 256 } else { ((longest - 1) * 256 + width / 2) / width }
+  (_, first, best_slope) = lines
+      .filter(((length, _, _)) => length == longest)
+      .min_by(((_, guess, slope)) => ((guess - start).abs(), -guess, (slope - chord).abs()))
+    else panic("one is the longest")
+
+  run[start..start + longest].map(address => slow_guess(first, best_slope, address - run[start]))
+}
+
+// Stretches that are each dense or sparse, and regular or not, so that the run bends both ways.
+fn bent_run(edit rng: random.Rng) -> List<u32> {
+  var run = List<u32>(), address = rng.below(test_capacity)
+  for _ in 0..1 + rng.below(12) {
+    (stride, jitter) = (1 + rng.below(1 << rng.below(7)), 1 << rng.below(3))
+    for _ in 0..1 + rng.below(1 << rng.below(8)) {
+      if address < test_capacity { run.push(u32(address)) }
+      address += stride + rng.below(jitter)
+    }
+  }
+
+  run
+}
+
+test "each line is the longest of all, and then the one that starts nearest its page" (seed: Int) {
+  var rng = random.new(seed)
+  for _ in 0..4 {
+    (run, max_error) = (bent_run(edit rng), u8(rng.below(2 << rng.below(6))))
+    var expected = List<Int>(), segments = 0
+    while expected.size < run.size {
+      expected.append(slow_line(run, expected.size, max_error))
+      segments += 1
+    }
+
+    var map = AddressMap(test_capacity, max_error)
+    map.learn(run, run_spacing)
+    expect map.census().segments == segments
+    for i, address in run { expect map.guess(address) == u32(run_spacing + expected[i]) }
+  }
+}
+
 test "a compaction is the same as flattening every group" (seed: Int) {
   var rng = random.new(seed), map = AddressMap(test_capacity, 2, compact_after: each(none, 100))
   for number in 0..60 {

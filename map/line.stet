@@ -18,21 +18,43 @@ pub fn Line.page_at(self, offset: u8) -> Int {
 // A line, and how many of the leading offsets it serves.
 pub data Fit { line: Line, count: Size }
 
-// Fits as many of the leading offsets as one line through the first of them can serve. The offsets
-// ascend, and `offsets[i]` is on page `first_page + i`.
-//
-// `last_page` ends the run that they were written in. No guess may leave that run, however near it
-// is, since only the run's own labels can correct a miss.
-pub fn fit(offsets: [u8], first_page: u32, last_page: u32, max_error: u8) -> Fit {
-  require 1 <= offsets.size <= 256
-  require first_page + offsets.size - 1 <= last_page
-  proved require ascends(offsets)
-  claim 1 <= result.count <= offsets.size
-  claim every i in 0..result.count {
-    (result.line.page_at(offsets[i]) - (first_page + i)).abs() <= max_error
-  }
+// The pages of a run, which were written together. No guess may leave them, however near it is,
+// since only the run's own labels can correct a miss.
+pub data Span { first: u32, last: u32 }
 
-  claim every i in 0..result.count { first_page <= result.line.page_at(offsets[i]) <= last_page }
+// Each guess is within the error and the span, where `offsets[i]` is on page `first_page + i`.
+pub spec fn Line.serves(self, offsets: [u8], first_page: u32, span: Span, max_error: u8) -> Bool {
+  every i, offset in offsets {
+    (@page_at(offset) - (first_page + i)).abs() <= max_error
+      and span.first <= @page_at(offset) <= span.last
+  }
+}
+
+// `guess` is at least as near to `page` as `other` is, and isn't the earlier one in a tie.
+spec fn is_nearest(guess: Int, other: Int, page: Int) -> Bool {
+  (guess - page).abs() + Int(guess < other) <= (other - page).abs()
+}
+
+// Fits as many of the leading offsets as one line can serve. The offsets ascend, and `offsets[i]`
+// is on page `first_page + i`.
+pub fn fit(offsets: [u8], first_page: u32, span: Span, max_error: u8) -> Fit {
+  require 1 <= offsets.size <= 256
+  require span.first <= first_page and first_page + offsets.size - 1 <= span.last
+  proved require ascends(offsets)
+  claim 1 <= result.count <= offsets.size and result.line.origin == offsets[0]
+  claim result.line.serves(offsets[..result.count], first_page, span, max_error)
+
+  // No line serves more, and none that serves as many starts nearer to the true page.
+  claim every base_page: u32 {
+    every slope: Slope {
+      other = Line { origin: offsets[0], slope, base_page }
+      if other.serves(offsets[..result.count], first_page, span, max_error) {
+        is_nearest(result.line.base_page, base_page, first_page)
+          and (result.count == offsets.size
+            or not other.serves(offsets[..result.count + 1], first_page, span, max_error))
+      }
+    }
+  }
 
   // Each offset narrows the range of slopes that serve all of those so far.
   origin = offsets[0]
@@ -40,14 +62,14 @@ pub fn fit(offsets: [u8], first_page: u32, last_page: u32, max_error: u8) -> Fit
   while count < offsets.size {
     invariant every i in 0..count { (offsets[i] - origin) * low >= (i - max_error) * 256 - 128 }
     invariant every i in 0..count {
-      (offsets[i] - origin) * high <= min(i + max_error, last_page - first_page) * 256 + 127
+      (offsets[i] - origin) * high <= min(i + max_error, span.last - first_page) * 256 + 127
     }
 
     distance = Int(offsets[count]) - origin
     if distance <= 0 { panic("the offsets ascend") }
 
     least_rise = (count - max_error) * 256 - 128
-    most_rise = min(count + max_error, Int(last_page) - first_page) * 256 + 127
+    most_rise = min(count + max_error, Int(span.last) - first_page) * 256 + 127
     next_low = if distance * low < least_rise { least_rise.ceil_div(distance) } else { low }
     next_high = if distance * high > most_rise { most_rise / distance } else { high }
     if next_low > next_high { break }

@@ -3,7 +3,7 @@ test "every regular stride takes one line, which never misses" {
   for stride in 1..256 {
     for count in 1..=255 / stride + 1 {
       offsets = List.filled_by(count, i => u8(i * stride))
-      found = fit(offsets, 1000, 2000, max_error)
+      found = fit(offsets, 1000, Span { first: 0, last: 2000 }, max_error)
       expect found.count == count
       for i, offset in offsets { expect found.line.page_at(offset) == 1000 + i }
     }
@@ -12,9 +12,10 @@ test "every regular stride takes one line, which never misses" {
 
 test "a larger error lets a line serve more offsets" {
   offsets: List<u8> = [0, 1, 2, 3, 8, 9, 10, 11, 60, 61]
-  expect fit(offsets, 0, 9, 0).count == 4
-  expect fit(offsets, 0, 9, 1).count == 8
-  expect fit(offsets, 0, 9, 6).count == 10
+  span = Span { first: 0, last: 9 }
+  expect fit(offsets, 0, span, 0).count == 4
+  expect fit(offsets, 0, span, 1).count == 8
+  expect fit(offsets, 0, span, 6).count == 10
 }
 
 test "guesses are within the error and the run, up to the last page that there can be" (
@@ -25,7 +26,7 @@ test "guesses are within the error and the run, up to the last page that there c
   offsets = Set.of(drawn + [extra]).keys().sorted()
   last_page = u32.max_value()
   first_page = u32(last_page - offsets.size + 1)
-  found = fit(offsets, first_page, last_page, max_error)
+  found = fit(offsets, first_page, Span { first: first_page, last: last_page }, max_error)
   expect found.count >= min(2, offsets.size)
   for i, offset in offsets[..found.count] {
     guess = found.line.page_at(offset)
