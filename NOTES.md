@@ -13,12 +13,14 @@
 10. After a flush that writes something, the map is within my budget, or else no group is worth rewriting and that flush is counted as over budget.
 11. No label on flash takes more than the room that I gave, or more than the report's label bytes.
 12. A drive with no limit on a label's room, or with room for a full label, gives the same reads and figures either way, about as fast.
+13. No line within my error, my label's reach and its run could serve more of the next addresses than the one that's fitted.
 
 ## Other rules
 - A read of a buffered or unwritten address takes no flash read. With an error of 0, or a label that lists only its own page, no read takes two.
 - The limit of two flash reads is about a caller's read only. The reads that reclaim a block or rewrite a group are counted in `flash_reads()`, and not in a report. A rewrite takes at most two for each page.
 - TRIM isn't modeled, so an address that was written can't be deleted.
-- A fit makes each line as long as the error allows, even where that takes more bytes. If the room cuts a label short, a guess may only be off by the neighbors that it has on each side, since a larger miss could take a third read. The report still gives the error that I chose.
+- A fit makes each line as long as any could be, even where that takes more bytes. Its guess for its first address may be any page of its run that's within the error. Of the longest lines, it takes the one whose first guess is nearest the true page, or the later in a tie, and then the slope that's nearest to the one between the true pages of its first and last addresses.
+- If the room cuts a label short, a guess may only be off by the neighbors that it has on each side, since a larger miss could take a third read. The report still gives the error that I chose.
 - A segment never crosses a flash block, a flush or a group of 256 addresses.
 - A compaction doesn't flush, touch the flash or change any guess. It can make the map larger, since a segment with holes cut in it takes more bytes than a whole one. One that I call rewrites nothing, even if it takes the map over budget.
 - With `compact_after: none`, hidden segments stay until I compact, or a shrink does. Showing what piles up is that setting's purpose.
