@@ -335,6 +335,21 @@ test "reports are set out as a table" {
   ]
 }
 
+test "a table's row says how many addresses are still buffered" {
+  var drive = Drive(Options { capacity: 2000, page_size: 1 })
+  for n in 0..20_000 { drive.write(n % 2000, [u8(n % 251)]) }
+  unflushed = drive.report()
+  drive.flush()
+
+  expect format_reports([unflushed, drive.report()]).lines() == [
+    "error  segments  map bytes  smaller  extra reads  label bytes  peak bytes  write amp  over budget",
+    "    4         0        256    31.3x            -           38         256          -            0  (2,000 still buffered)",
+    "    4         8        328    24.4x            -           38         328       1.00            0",
+  ]
+
+  drive.expect_pages(address => u8((18_000 + address) % 251))
+}
+
 const patches = [10, 266, 276, 286, 522, 532, 778, 788]
 
 fn patched_page(address: Int) -> u8 {
