@@ -835,6 +835,10 @@ fn Checked.apply(edit self, step: Step, edit rng: random.Rng) {
   report = @drive.report()
   expect report.moved_pages + report.rewritten_pages == report.flash_writes - @flushed_pages
 
+  // The table owns up to every address whose newest write isn't on flash yet.
+  warning = format_reports([report]).trim_end().cut_text("  (").1
+  expect warning == if @buffered.is_empty() { none } else { "{@buffered.size} still buffered)" }
+
   @note_size()
   expect report.map_bytes == @drive.store.map.bytes
 
