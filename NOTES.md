@@ -14,6 +14,7 @@
 11. No label on flash takes more than the room that I gave, or more than the report's label bytes.
 12. A drive with no limit on a label's room, or with room for a full label, gives the same reads and figures either way, about as fast.
 13. No line within my error, my label's reach and its run could serve more of the next addresses than the one that's fitted.
+14. A report counts every address whose buffered write it leaves out.
 
 ## Other rules
 - A read of a buffered or unwritten address takes no flash read. With an error of 0, or a label that lists only its own page, no read takes two.

@@ -82,7 +82,7 @@ bench/main.stet writes twice a drive's capacity, and then reads at random. These
 | Single pages at random | 149.4 MB | 0.9x | 427 ns | 465 ns |
 
 Some results can surprise you:
-- **`drive.report()` leaves out buffered writes, so flush first,** as `compare_errors` does. A drive with fewer addresses than `buffer_pages` (2,048 by default) never flushes by itself, and reports an empty map however much you write.
+- **`drive.report()` leaves out buffered writes, so flush first,** as `compare_errors` does. Its `buffered_addresses` counts the different addresses that they're for, and a table's row then ends with a warning such as "(2,000 still buffered)". A drive with fewer addresses than `buffer_pages` (2,048 by default) never flushes by itself, and reports an empty map however much you write.
 - **A larger error can give a larger map,** as well as extra reads. One line over two regular strides needs a bitmap of its addresses, where two exact lines need none. One such pattern is 18.4x smaller at an error of 0, and 14.7x at 4.
 - **With `compact_after: none` and no budget, reads and writes get slower until you call `compact`,** so twice the workload takes up to four times as long. Four million writes and reads on 65,536 addresses took 73 s, against 2 s by default.
 - **With very little spare flash, even writes in order move many pages.** With one spare page, each write moves almost a whole block.

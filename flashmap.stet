@@ -11,6 +11,7 @@ import ./device/blocks
 import ./device/counter
 import ./device/flash
 import ./map/address_map { AddressMap }
+import ./order { has_no_repeats }
 import ./report
 import ./store { Store }
 
@@ -297,7 +298,8 @@ pub fn Drive.shrink(edit self, target: ByteCount) -> Bool {
 // Every page that has been read from flash so far, including to reclaim blocks and rewrite groups.
 pub fn Drive.flash_reads(self) -> Int { @store.flash.reads }
 
-// Measures the map as it stands, by walking all of it. To include buffered writes, flush first.
+// Measures the map as it stands, by walking all of it. It only counts the addresses of buffered
+// writes, so flush first to have them in the other figures.
 pub fn Drive.report(self) -> Report {
   claim result.reads == @store.reads and result.extra_reads == @store.extra_reads
   claim result.table_bytes == 4 * @options.capacity
@@ -305,6 +307,10 @@ pub fn Drive.report(self) -> Report {
   claim result.map_bytes == @store.map.bytes and result.peak_map_bytes == @store.peak_map_bytes
   claim result.rewritten_pages == @store.rewritten_pages
     and result.flushes_over_budget == @store.flushes_over_budget
+
+  // Each address that has a write in the buffer is counted once.
+  spec buffered = @buffer.batch.addresses()
+  claim result.buffered_addresses == buffered.size and has_no_repeats(buffered)
 
   census = @store.map.census()
   Report {
@@ -314,6 +320,7 @@ pub fn Drive.report(self) -> Report {
     table_bytes: @options.capacity * 4,
     label_bytes: @store.flash.label_size(),
     mapped_addresses: census.addresses,
+    buffered_addresses: @buffer.count(),
     segments: census.segments,
     overlaps: census.overlaps,
     reads: @store.reads,

@@ -76,6 +76,7 @@ test "a report counts what a sequential fill and two overwrites did" {
     table_bytes: 4096,
     label_bytes: 38,
     mapped_addresses: 1024,
+    buffered_addresses: 0,
     segments: 4,
     overlaps: 0,
     reads: 1024,
@@ -347,7 +348,18 @@ test "a table's row says how many addresses are still buffered" {
     "    4         8        328    24.4x            -           38         328       1.00            0",
   ]
 
-  drive.expect_pages(address => u8((18_000 + address) % 251))
+  expect unflushed.buffered_addresses == 2000 and drive.report().buffered_addresses == 0
+  for page in [u8(1), 2] { drive.write(5, [page]) }
+  expect drive.report().buffered_addresses == 1
+  drive.expect_pages(address => if address == 5 { 2 } else { u8((18_000 + address) % 251) })
+}
+
+test "warnings of different widths each follow their row by two spaces" {
+  empty = Drive(Options { capacity: 1 }).report()
+  reports = [1, 1_000_000].map(count => Report { ..empty, buffered_addresses: count })
+  rows = format_reports(reports).lines()
+  expect rows[0].ends_with("over budget") and rows[1].ends_with("0  (1 still buffered)")
+  expect rows[2].ends_with("0  (1,000,000 still buffered)")
 }
 
 const patches = [10, 266, 276, 286, 522, 532, 778, 788]

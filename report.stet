@@ -15,6 +15,8 @@ pub data Report {
   label_bytes: Int,
   // Addresses that have reached flash.
   mapped_addresses: Int,
+  // Addresses whose newest write is still in the buffer. The other figures leave those writes out.
+  buffered_addresses: Int,
   segments: Int,
   // Counts an address once for each segment that covers it from beneath a newer one.
   overlaps: Int,
@@ -59,7 +61,7 @@ pub fn format_table(reports: [Report]) -> Text {
 }
 
 fn cells(report: Report) -> List<Text> {
-  [
+  var row: List<Text> = [
     "{report.max_error}",
     report.segments.with_commas(),
     report.map_bytes.with_commas(),
@@ -70,4 +72,11 @@ fn cells(report: Report) -> List<Text> {
     report.write_amplification().map(ratio => ratio.to_fixed(2)) else "-",
     report.flushes_over_budget.with_commas(),
   ]
+
+  // This cell has no heading, so it's aligned left.
+  if report.buffered_addresses != 0 {
+    row.push("({report.buffered_addresses.with_commas()} still buffered)")
+  }
+
+  row
 }
