@@ -43,7 +43,7 @@ error  segments  map bytes  smaller  extra reads  label bytes  peak bytes  write
 | `drive.shrink(target)` | Shrinks the map toward a target of 0 bytes or more, and returns whether it ended within it. |
 | `drive.report()` | Gives the map's size, the extra reads and the other counts in report.stet. |
 | `drive.flash_reads()` | Counts every flash read so far. |
-| `compare_errors(options, errors, workload)` | Runs your workload on a new drive for each error, flushes it once, and returns the reports. |
+| `compare_errors(options, errors, workload)` | Runs your workload on a new drive for each error, flushes it once, and returns the reports. A `catch` at the call takes a `Problem` from making a drive or from your reads and writes, and any failure of your workload's own. |
 | `format_reports(reports)` | Sets reports out as a table. |
 
 A call fails, and changes nothing, if its address isn't on the drive or its page is the wrong size. The flash can have up to 2^32 pages. Blocks are reclaimed as needed, so a drive never fills up.

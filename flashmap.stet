@@ -334,10 +334,11 @@ pub fn Drive.report(self) -> Report {
 }
 
 // Runs a workload on a new drive for each error, and reports on each drive after one last flush.
+// E is only the workload's own failures, so one `catch` takes a Problem wherever it came from.
 pub fn compare_errors<E>(
   options: Options,
   max_errors: [u8],
-  workload: fn(edit Drive) fails E,
+  workload: fn(edit Drive) fails Problem | E,
 ) -> List<Report> fails Problem | E {
   // Each error gets a drive in its turn, with the rest of the caller's options.
   claim before Drive.new(chosen) {

@@ -9,8 +9,13 @@ const small = Options { capacity: 100, page_size: 1 }
 
 fn outcome_of_writing(address: Int, label_room: Int?) -> Text {
   options = Options { ..small, label_room }
-  reports = flashmap.compare_errors(options, [0, 4], (edit drive) => drive.write(address, "x"))
-    catch problem { return "{problem}" }
+  reports = flashmap.compare_errors(
+    options,
+    [0, 4],
+    (edit drive) => drive.write(address, "x"),
+  ) catch problem {
+    return "{problem}"
+  }
 
   reports.map(row => "{row.mapped_addresses} mapped, {row.buffered_addresses} buffered").join("; ")
 }
@@ -23,8 +28,13 @@ fn outcome_of_a_named_workload() -> Text {
 }
 
 fn outcome_of_catching_one_case() -> Text {
-  _ = flashmap.compare_errors(small, [0], (edit drive) => drive.write(0, "xyz"))
-    catch :wrong_page_size(size) { return "{size} bytes" }
+  _ = flashmap.compare_errors(
+    small,
+    [0],
+    (edit drive) => drive.write(0, "xyz"),
+  ) catch :wrong_page_size(size) {
+    return "{size} bytes"
+  }
 
   "no failure"
 }
@@ -44,16 +54,20 @@ fn outcome_of_a_trace(line: Str) -> Text {
 }
 
 fn outcome_of_only_its_own_failure() -> Text {
-  _ = flashmap.compare_errors(small, [0], (edit _) => fail BadTrace { line: 2 })
-    catch BadTrace(bad) { return "bad line {bad.line}" }
+  _ = flashmap.compare_errors(small, [0], (edit _) => fail BadTrace {
+    line: 2,
+  }) catch BadTrace(bad) {
+    return "bad line {bad.line}"
+  }
 
   "no failure"
 }
 
 fn outcome_of_a_workload_that_cant_fail() -> Text {
   options = Options { ..small, label_room: 0 }
-  _ = flashmap.compare_errors(options, [0], (edit drive) => drive.compact())
-    catch problem { return "{problem}" }
+  _ = flashmap.compare_errors(options, [0], (edit drive) => drive.compact()) catch problem {
+    return "{problem}"
+  }
 
   "no failure"
 }
