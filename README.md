@@ -46,19 +46,23 @@ error  segments  map bytes  smaller  extra reads  label bytes  peak bytes  write
 | `compare_errors(options, errors, workload)` | Runs your workload on a new drive for each error, flushes it once, and returns the reports. A `catch` at the call takes a `Problem` from making a drive or from your reads and writes, and any failure of your workload's own. |
 | `format_reports(reports)` | Sets reports out as a table. |
 
-A call fails, and changes nothing, if its address isn't on the drive or its page is the wrong size. The flash can have up to 2^32 pages. Blocks are reclaimed as needed, so a drive never fills up.
+A call fails, and changes nothing, if its address isn't on the drive or its page is the wrong size. Blocks are reclaimed as needed, so a drive never fills up.
 
-| Option | Default | What it sets |
-|-|-:|-|
-| `capacity` | Required | The number of addresses, each of which holds one page. |
-| `max_error` | 4 | How many pages a guess may be off by. |
-| `page_size` | 4,096 | The bytes in a page. |
-| `pages_per_block` | 256 | The pages in a block, which is erased as a whole. |
-| `spare_percent` | 20 | The flash beyond the capacity. |
-| `buffer_pages` | 2,048 | The buffer is flushed when it holds this many different addresses. |
-| `compact_after` | 128 | A group of 256 addresses is compacted once this many of its pages have gone to flash since the last time. |
-| `map_budget` | None | The bytes that the map should stay within, from 0 up. |
-| `label_room` | None | The bytes that a label may take beside each page, from 6 up. With less, making the drive fails. |
+| Option | Default | Range | What it sets |
+|-|-:|-|-|
+| `capacity` | Required | 1 to 2^32 - 1 | The number of addresses, each of which holds one page. |
+| `max_error` | 4 | 0 to 255 | How many pages a guess may be off by. |
+| `page_size` | 4,096 | 1 to 2^32 - 1 | The bytes in a page. |
+| `pages_per_block` | 256 | 1 to 2^32 - 1 | The pages in a block, which is erased as a whole. |
+| `spare_percent` | 20 | 0 to 65,535 | The flash beyond the capacity. |
+| `buffer_pages` | 2,048 | 1 to 2^32 - 1 | The buffer is flushed when it holds this many different addresses. |
+| `compact_after` | 128 | None, or 0 to 2^32 - 1 | A group of 256 addresses is compacted once this many of its pages have gone to flash since the last time. |
+| `map_budget` | None | None, or 0 to 2^63 - 1 | The bytes that the map should stay within. |
+| `label_room` | None | None, or 6 to 2^63 - 1 | The bytes that a label may take beside each page. With less than 6, making the drive fails. |
+
+The flash has the capacity plus its spare, rounded down to whole blocks, and two blocks more. Making the drive fails if that's over 2^32 pages, so the capacity and the block can't reach the top of their ranges.
+
+**Before anything is written, the simulation takes 56 bytes for each block and 66 for each group of 256 addresses.** Of those, 48 and 32 are in use at once, and the system may only supply the rest as it's used. So small blocks on a large drive take much memory. A drive of 2^26 addresses starts at 22 MiB with the default blocks, and at 3.6 GiB with one page a block, which can grow to 4.2 GiB. The pages that you write and their segments come on top of that.
 
 ## What to expect
 demo/main.stet compares errors on four write patterns. Build it with `stet build demo/main.stet -o tmp/demo`. This is its table for a drive that's written in order, with a third of its addresses skipped at random:

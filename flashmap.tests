@@ -1,3 +1,4 @@
+import bytes
 import random
 
 fn Drive.write_and_flush(edit self, addresses: [Int]) {
@@ -1044,4 +1045,17 @@ test "a block that's far larger than memory only takes what's written to it" {
   drive.write(0, page)
   drive.flush()
   expect drive.read(0) == page
+}
+
+fn empty_drive_memory(capacity: PageCount, pages_per_block: PageCount) -> Int {
+  drive = Drive(Options { capacity, pages_per_block, spare_percent: 0 })
+  bytes.memory_size(drive) else panic("a drive can be measured")
+}
+
+// The counts are large, so that the rounding of each list's allocation is lost in the division.
+test "an empty drive takes the memory that the README gives for each block and each group" {
+  count = 1 << 16
+  more_blocks = empty_drive_memory(count + 1, 1) - empty_drive_memory(count + 1, count + 1)
+  more_groups = empty_drive_memory(256 * count + 1, 256 * count + 1) - empty_drive_memory(1, 1)
+  expect more_blocks / count == 56 and more_groups / count == 66
 }

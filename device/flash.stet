@@ -14,7 +14,7 @@ import ../order { ascends }
 // label as how far it extends. Either way, a label can only be seen by reading its page.
 data Tag { address: u32, before: u8, after: u8 }
 
-// A block takes no memory until it's programmed.
+// A block's pages take no memory until they're programmed.
 data Block { tags: List<Tag> = [], contents: List<u8> = [] }
 
 // Beside a real page, a label would hold its addresses, and a one-byte count for each side.
