@@ -32,8 +32,10 @@
 - A full label takes four bytes for its own page and for each one within the error on either side, up to a block's pages in all, and two bytes more. It's used if it fits my room, or equals it.
 - Otherwise a label has places for its own page and as many of its nearest neighbors as fit, the same number on each side. That goes for flushed, moved and rewritten pages alike.
 - A room under 6 bytes is refused, whatever the error. If the drive would also need too much flash, the failure is the one about the room. A comparison of no errors makes no drive, so it doesn't fail.
+- A buffered address is counted once however often it was written, and also counts as mapped if an older write of it is on flash.
 - What a comparison's last flush writes, moves and erases is counted like any other. It compacts only what `compact_after` and the budget call for, and a read that the buffer served stays uncounted.
 - A rewrite takes the newest flash page of each of a group's addresses, even one with a newer write in the buffer. It places them as a flush of just those pages would. Buffered writes stay buffered, and remain the newest.
+- A group with one segment is never worth rewriting, however many bytes it takes. The 50 bytes for two segments include the group's own 32.
 - Moved pages don't count as my writes, so they don't make a rewritten group worth rewriting again.
 - A flush of an empty buffer does nothing, even if the map is over budget. A shrink that I call is never counted as a flush over budget.
 - The peak is the largest that the map has been between my calls, or at the end of a flush just before it shrinks. A size that it only reaches partway through a flush or a shrink doesn't count.

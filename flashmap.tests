@@ -235,6 +235,16 @@ test "a larger error trades extra reads for a smaller map" {
   expect reports[0].map_bytes > reports[1].map_bytes > reports[2].map_bytes
 }
 
+test "a larger error can give a larger map, since a line over two strides needs a bitmap" {
+  reports = compare_errors(Options { capacity: 256, page_size: 1 }, [0, 4], (edit drive) => {
+    for address in 0..128 by 2 { drive.write(address, "x") }
+    for address in 131..256 by 2 { drive.write(address, "x") }
+  })
+
+  expect reports
+    is [Report { segments: 2, map_bytes: 50, .. }, Report { segments: 1, map_bytes: 73, .. }]
+}
+
 test "a comparison covers a workload that never fills the buffer" {
   reports = compare_errors(Options { capacity: 2000, page_size: 1 }, [0, 4], (edit drive) => {
     for n in 0..100_000 { drive.write(n % 2000, "x") }
