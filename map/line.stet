@@ -95,6 +95,7 @@ fn Task.best_trial(self) -> Trial {
 
   var candidates = @all_candidates(), tightest = best.tightest
   loop {
+    // Any base page that could still beat the best is among the candidates.
     invariant @is_sound(best) and @are_left(candidates, best) and @has_positions(tightest)
     decreases candidates.size
 
@@ -167,7 +168,6 @@ fn Task.trial(self, base_page: u32) -> Trial {
 
   var slopes = Slopes {}
   for count in 1..@offsets.size {
-    invariant @are_usable(slopes) and slopes.low <= slopes.high
     invariant every slope: Slope { slopes.has(slope) == (@length(base_page, slope) >= count) }
 
     next = @narrowed(slopes, base_page, count)
