@@ -170,6 +170,8 @@ fn Task.trial(self, base_page: u32) -> Trial {
   for count in 1..@offsets.size {
     invariant every slope: Slope { slopes.has(slope) == (@length(base_page, slope) >= count) }
 
+    if @offsets[count] <= @offsets[0] { panic("the offsets ascend") }
+
     next = @narrowed(slopes, base_page, count)
     if next.low > next.high {
       return Trial { base_page, count, slopes, tightest: (next.low_from, next.high_from) }
