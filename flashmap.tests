@@ -18,6 +18,29 @@ test "a read sees the newest write, in the buffer or on flash" {
   expect drive.read(4) is none and drive.read(6) is none
 }
 
+test "a read into the caller's page leaves it alone if the address was never written" {
+  var drive = Drive(Options { capacity: 100, page_size: 1 }), page = [u8(9)]
+  drive.write(5, [1])
+  drive.flush()
+  drive.write(5, [2])
+  expect not drive.read_into(6, edit page) and page == [9]
+  expect drive.read_into(5, edit page) and page == [2]
+  expect drive.flash_reads() == 0
+  expect drive.report() is Report { mapped_addresses: 1, buffered_addresses: 1, reads: 0, .. }
+}
+
+test "a copy of a drive is shrunk and written without changing the first" {
+  var first = Drive(Options { capacity: 256, page_size: 1 })
+  for address in [0, 2, 4] { first.write_and_flush([address]) }
+  var second = copy first
+  expect second.shrink(41)
+  second.write(0, "y")
+
+  expect second.report() is Report { map_bytes: 41, rewritten_pages: 3, buffered_addresses: 1, .. }
+  expect first.report() is Report { map_bytes: 47, rewritten_pages: 0, buffered_addresses: 0, .. }
+  expect second.read(0) == ['y'] and first.read(0) == ['x']
+}
+
 test "an option that's left out has its stated default" {
   expect Options { capacity: 4096 } == Options {
     capacity: 4096,
@@ -52,6 +75,27 @@ test "a bad address or page size is refused" {
   expect drive.write(99, "four") fails :wrong_page_size(4)
   expect drive.read_into(99, edit short) fails :wrong_page_size(2)
   expect drive.read(0) is none and drive.read(99) is none
+}
+
+test "a write with a bad address and a bad size is refused for its address" {
+  var drive = Drive(Options { capacity: 100, page_size: 1 })
+  expect drive.write(100, "xy") fails :out_of_range(100)
+  expect "{Problem.out_of_range(100)}" == "the drive has no address 100"
+}
+
+test "a drive can have all 2^32 flash pages, and not a block more" {
+  largest = Options {
+    capacity: 3_221_225_471,
+    page_size: 1,
+    pages_per_block: 1 << 30,
+    spare_percent: 0,
+  }
+
+  expect Drive(largest) succeeds
+
+  refusal = Problem.too_much_flash(5_368_709_120)
+  expect Drive(Options { ..largest, capacity: 3_221_225_472 }) fails refusal
+  expect "{refusal}" == "the drive needs 5368709120 flash pages, and the limit is 2^32"
 }
 
 test "a drive whose pages can't all be numbered is refused" {
@@ -132,6 +176,14 @@ test "a drive flushes when its buffer holds the number of addresses in its optio
   expect drive.report().flash_writes == 3
 }
 
+test "a lone page is replaced without waiting for a compaction" {
+  var drive = Drive(Options { capacity: 256, page_size: 1, compact_after: none })
+  for _ in 0..3 { drive.write_and_flush([5]) }
+  expect drive.report() is Report { segments: 1, map_bytes: 37, overlaps: 0, .. }
+  drive.write_and_flush([5, 6])
+  expect drive.report() is Report { segments: 1, map_bytes: 41, overlaps: 0, .. }
+}
+
 test "a compaction leaves the buffer and the flash alone" {
   var drive = Drive(Options { capacity: 100, page_size: 1 })
   drive.write_and_flush([0, 1])
@@ -203,6 +255,13 @@ test "a line's first guess can be an earlier page, but only if that's in its run
     is Report { segments: 2, map_bytes: 82, reads: 7, extra_reads: 4, .. }
   expect report_after_reading(options, [256, 286, 316, 317, 318, 319])
     is Report { segments: 2, map_bytes: 81, reads: 6, extra_reads: 3, .. }
+}
+
+test "the later of two first guesses wins a tie" {
+  // A line that started one page early would serve the same nine addresses, with 8 extra reads.
+  options = Options { capacity: 512, page_size: 1, max_error: 1 }
+  expect report_after_reading(options, [0, 256, 276, 296, 316, 336, 356, 376, 396, 456])
+    is Report { segments: 2, map_bytes: 85, reads: 10, extra_reads: 4, .. }
 }
 
 test "a report asks for no more label room than a block's pages can fill" {
@@ -325,6 +384,16 @@ test "a workload's own failure ends a comparison" {
   ) fails BadTrace {}
 }
 
+test "a Problem in a later run ends a comparison" {
+  var runs = 0
+  expect compare_errors(Options { capacity: 100, page_size: 1 }, [0, 4, 16], (edit drive) => {
+    runs += 1
+    drive.write(if runs == 2 { -1 } else { 0 }, "x")
+  }) fails Problem.out_of_range(-1)
+
+  expect runs == 2
+}
+
 test "reports are set out as a table" {
   unread = Drive(Options { capacity: 25_600 }).report()
   busy = Report {
@@ -418,6 +487,19 @@ test "a shrink rewrites the largest groups first, and only as many as it needs" 
   expect drive.report() is Report { map_bytes: 198, segments: 8, rewritten_pages: 744, .. }
   expect drive.report() is Report { peak_map_bytes: 204, flushes_over_budget: 0, .. }
   drive.expect_pages(address => patched_page(address))
+}
+
+test "a shrink rewrites nothing if its compaction is enough" {
+  var drive = Drive(Options { capacity: 256, page_size: 1 })
+  for _ in 0..3 { drive.write_and_flush([0, 1, 2, 3]) }
+  for address in [10, 20] { drive.write_and_flush([address]) }
+  expect drive.report() is Report { map_bytes: 69, segments: 5, overlaps: 8, .. }
+
+  expect drive.shrink(51)
+  expect drive.report()
+    is Report { map_bytes: 51, peak_map_bytes: 69, segments: 3, overlaps: 0, .. }
+  expect drive.report() is Report { rewritten_pages: 0, flash_writes: 14, .. }
+  expect drive.flash_reads() == 0
 }
 
 test "a shrink leaves a buffered write in the buffer, as the newest" {
@@ -522,6 +604,13 @@ test "a group of two segments is worth rewriting at 51 bytes, and not at 50" {
   after = drive.report()
   expect (after.map_bytes, after.segments, after.rewritten_pages) == expected
   drive.expect_pages(address => if [0, 1, third, 100, 101].has(address) { 'x' } else { none })
+}
+
+test "a group of one segment isn't worth rewriting, however large it is" {
+  var drive = Drive(Options { capacity: 256, page_size: 1, map_budget: 0 })
+  drive.write_and_flush(List.filled_by(256, address => address).filter(address => address % 3 != 0))
+  expect drive.report() is Report { segments: 1, map_bytes: 73, flash_writes: 170, .. }
+  expect drive.report() is Report { rewritten_pages: 0, flushes_over_budget: 1, .. }
 }
 
 test "a rewrite's second reads aren't a report's extra reads" {
