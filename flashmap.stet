@@ -315,7 +315,7 @@ pub fn Drive.report(self) -> Report {
   census = @store.map.census()
   Report {
     max_error: @options.max_error,
-    map_bytes: census.bytes,
+    map_bytes: Int(@store.map.bytes),
     peak_map_bytes: Int(@store.peak_map_bytes),
     table_bytes: @options.capacity * 4,
     label_bytes: @store.flash.label_size(),

@@ -952,7 +952,7 @@ fn Checked.apply(edit self, step: Step, edit rng: random.Rng) {
   expect warning == if @buffered.is_empty() { none } else { "{@buffered.size} still buffered)" }
 
   @note_size()
-  expect report.map_bytes == @drive.store.map.bytes
+  expect report.map_bytes == @drive.store.map.groups.sum(group => group.memory_size())
 
   // With a budget, the map can peak inside a flush, where only a drive that's shrunk by hand shows
   // it.

@@ -17,7 +17,7 @@ pub type AddressMap {
   pub readonly capacity: Size,
   pub readonly max_error: u8,
   compact_after: u32?,
-  groups: List<Group>,
+  pub readonly groups: List<Group>,
   // The groups' sizes, added up. It's this wide so that no sizes can overflow it.
   pub readonly bytes: i128,
   // The groups that have changed since the last compaction, which left all of the others flat.
@@ -66,7 +66,7 @@ pub spec fn AddressMap.has_nothing_to_rewrite(self) -> Bool {
 }
 
 // `overlaps` counts an address once for each segment that covers it from beneath a newer one.
-pub data Census { addresses: Int = 0, segments: Int = 0, overlaps: Int = 0, bytes: Int = 0 }
+pub data Census { addresses: Int = 0, segments: Int = 0, overlaps: Int = 0 }
 
 // The page that each segment which covers this address predicts for it, from the top layer down.
 pub spec fn AddressMap.predictions(self, address: u32) -> [Int] {
@@ -190,12 +190,24 @@ fn AddressMap.learn_in_group(edit self, run: [u32], offsets: [u8], first_page: u
   }
 
   index = run[0] / group_size
-  size_before = @groups[index].memory_size()
-  add_lines(edit @groups[index], offsets, first_page, span, @max_error)
-  if @compact_after is some(limit) { @groups[index].flatten_if_due(offsets.size, limit) }
-  proof total_size_fits(@groups)
-  @bytes += @groups[index].memory_size() - size_before
   @changed.add(index)
+  proof total_size_fits(@groups)
+  change_group(edit @groups, edit @bytes, index, (edit target) => {
+    add_lines(edit target, offsets, first_page, span, @max_error)
+    if @compact_after is some(limit) { target.flatten_if_due(offsets.size, limit) }
+  })
+}
+
+// Every change to a group goes through here, which keeps `bytes` equal to the groups' total size.
+inline fn change_group(
+  edit groups: List<Group>,
+  edit bytes: i128,
+  index: Size,
+  change: fn(edit Group),
+) {
+  size_before = groups[index].memory_size()
+  change(edit groups[index])
+  bytes += groups[index].memory_size() - size_before
 }
 
 // Adds as many lines as it takes to serve all of the offsets.
@@ -243,10 +255,8 @@ pub fn AddressMap.compact(edit self) {
 
     decreases @changed.count()
 
-    size_before = @groups[index].memory_size()
-    @groups[index].flatten()
     proof total_size_fits(@groups)
-    @bytes += @groups[index].memory_size() - size_before
+    change_group(edit @groups, edit @bytes, index, (edit target) => target.flatten())
     @scores.set(index, rewrite_score(@groups[index], @has_new_write[index]))
   }
 }
@@ -298,12 +308,8 @@ pub fn AddressMap.note_rewrite(edit self, index: Size) {
 
 // Walks the whole map.
 pub fn AddressMap.census(self) -> Census {
-  claim result.bytes == @bytes
-
   var census = Census {}
-  for done, each_group in @groups {
-    invariant census.bytes == total_size(@groups[..done])
-
+  for each_group in @groups {
     var seen = Offsets(), entries = 0
     each_group.each_segment((_, covered) => {
       census.segments += 1
@@ -313,7 +319,6 @@ pub fn AddressMap.census(self) -> Census {
 
     census.addresses += seen.count()
     census.overlaps += entries - seen.count()
-    census.bytes += each_group.memory_size()
   }
 
   census

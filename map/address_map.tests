@@ -30,11 +30,13 @@ test "compaction drops a hidden segment, cuts a partly hidden one and makes a po
   map.learn([20, 21], 300)
   map.learn([0, 1, 2], 400)
   map.learn([12, 20], 500)
-  expect map.census() == Census { addresses: 10, segments: 5, overlaps: 5, bytes: 32 + 5 * 9 }
+  expect map.census() == Census { addresses: 10, segments: 5, overlaps: 5 }
+  expect map.bytes == 32 + 5 * 9
 
   // The cut segment gains one byte of bitmap.
   map.compact()
-  expect map.census() == Census { addresses: 10, segments: 4, bytes: 32 + 9 + 9 + 10 + 5 }
+  expect map.census() == Census { addresses: 10, segments: 4 }
+  expect map.bytes == 32 + 9 + 9 + 10 + 5
   expect map.guess(13) == 203 and map.guess(12) == 500 and map.guess(21) == 301
 }
 
@@ -73,9 +75,11 @@ fn expect_near(guess: Int, address: u32, runs: [List<u32>], max_error: u8) {
   expect (guess % run_spacing - position).abs() <= max_error
 }
 
+fn added_up_size(map: AddressMap) -> Int { map.groups.sum(each_group => each_group.memory_size()) }
+
 // Checks every segment, hidden or not, and the guess for every address.
 fn expect_map_of(map: AddressMap, runs: [List<u32>], max_error: u8) {
-  expect map.bytes == map.census().bytes
+  expect map.bytes == added_up_size(map)
   for index, each_group in map.groups {
     each_group.each_segment((fitted, covered) => {
       var members = List<u8>()
@@ -191,7 +195,7 @@ test "a compaction is the same as flattening every group" (seed: Int) {
     var expected = copy map.groups
     for edit each_group in expected { each_group.flatten() }
     map.compact()
-    expect map.groups == expected and map.bytes == map.census().bytes
+    expect map.groups == expected and map.bytes == added_up_size(map)
   }
 }
 
