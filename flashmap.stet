@@ -13,6 +13,7 @@ import ./device/flash
 import ./map/address_map { AddressMap }
 import ./order { has_no_repeats }
 import ./report
+import ./shrink/shrinker { Shrinker }
 import ./store { Store }
 
 pub type ByteCount = Int where it >= 0
@@ -63,7 +64,12 @@ Problem is Shown {
   }
 }
 
-pub type Drive { pub readonly options: Options, buffer: WriteBuffer, store: Store }
+pub type Drive {
+  pub readonly options: Options,
+  buffer: WriteBuffer,
+  store: Store,
+  shrinker: Shrinker,
+}
   claim @store.map.capacity == @options.capacity and @store.map.max_error <= @options.max_error
   // A label that's cut short has as many neighbors as fit. Any other drive uses the whole error.
   claim if @options.label_room is some(room) and room < full_label_bytes(@options) {
@@ -79,7 +85,7 @@ pub type Drive { pub readonly options: Options, buffer: WriteBuffer, store: Stor
   claim @store.flash.pages_per_block == @options.pages_per_block
     and @store.flash.pages().size == flash_pages_for(@options)
   claim @store.is_settled()
-  claim @store.peak_map_bytes >= @store.map.bytes
+  claim @shrinker.peak_map_bytes >= @store.map.bytes
   claim @buffer.count() < @options.buffer_pages
   claim every address in @buffer.batch.addresses() { address < @options.capacity }
   claim every pub method { @options == old @options }
@@ -96,12 +102,12 @@ pub type Drive { pub readonly options: Options, buffer: WriteBuffer, store: Stor
   claim every pub method except [read, read_into] {
     @store.reads == old @store.reads and @store.extra_reads == old @store.extra_reads
   }
-  claim every pub method { @store.peak_map_bytes >= old @store.peak_map_bytes }
+  claim every pub method { @shrinker.peak_map_bytes >= old @shrinker.peak_map_bytes }
   claim every pub method except [write, flush] {
-    @store.flushes_over_budget == old @store.flushes_over_budget
+    @shrinker.flushes_over_budget == old @shrinker.flushes_over_budget
   }
   claim every pub method except [shrink] {
-    if @options.map_budget is none { @store.rewritten_pages == old @store.rewritten_pages }
+    if @options.map_budget is none { @shrinker.rewritten_pages == old @shrinker.rewritten_pages }
   }
 
 // What an address holds, or none if it was never written. Claims tie this to writes and reads.
@@ -168,6 +174,7 @@ pub fn Drive.new(options: Options) -> Drive fails Problem {
   Drive {
     options,
     buffer: WriteBuffer(options.page_size),
+    shrinker: Shrinker(map),
     store: Store(map, block_count, options.pages_per_block, options.page_size),
   }
 }
@@ -192,14 +199,14 @@ pub fn Drive.write(edit self, address: Int, page: [u8]) fails Problem {
 
   // A write only leaves the buffer empty by flushing it.
   claim if succeeds and @buffer.count() == 0 {
-    @store.has_kept_budget(old @store, @options.map_budget)
+    @shrinker.has_kept_budget(old @shrinker, @store.map, @options.map_budget)
   } else {
-    identical(@store, old @store)
+    identical(@store, old @store) and identical(@shrinker, old @shrinker)
   }
 
   @buffer.put(@checked_address(address, page.size), page)
   if @buffer.count() >= @options.buffer_pages {
-    flush_buffer(edit @buffer, edit @store, @options.map_budget)
+    flush_buffer(edit @buffer, edit @store, edit @shrinker, @options.map_budget)
   }
 }
 
@@ -261,12 +268,12 @@ pub fn Drive.flush(edit self) {
   claim terminates
   claim @buffer.count() == 0
   claim if (old @buffer).count() > 0 {
-    @store.has_kept_budget(old @store, @options.map_budget)
+    @shrinker.has_kept_budget(old @shrinker, @store.map, @options.map_budget)
   } else {
     identical(self, old self)
   }
 
-  flush_buffer(edit @buffer, edit @store, @options.map_budget)
+  flush_buffer(edit @buffer, edit @store, edit @shrinker, @options.map_budget)
 }
 
 // Flattens the map, so that no segment lies over another. It doesn't touch the flash, even if that
@@ -278,8 +285,7 @@ pub fn Drive.compact(edit self) {
   claim every address: u32 { @store.guess(address) == (old @store).guess(address) }
   claim identical(@buffer, old @buffer) and identical(@store.flash, old @store.flash)
 
-  @store.compact()
-  @store.note_peak()
+  @shrinker.compact(edit @store)
 }
 
 // Compacts the map and rewrites its most fragmented groups on flash, as far as it takes to bring it
@@ -292,7 +298,7 @@ pub fn Drive.shrink(edit self, target: ByteCount) -> Bool {
   claim if old @store.map.bytes <= target { identical(self, old self) }
   claim identical(@buffer, old @buffer)
 
-  @store.shrink(target)
+  @shrinker.shrink(edit @store, target)
 }
 
 // Every page that has been read from flash so far, including to reclaim blocks and rewrite groups.
@@ -304,9 +310,9 @@ pub fn Drive.report(self) -> Report {
   claim result.reads == @store.reads and result.extra_reads == @store.extra_reads
   claim result.table_bytes == 4 * @options.capacity
   claim result.max_error == @options.max_error and result.label_bytes == @store.flash.label_size()
-  claim result.map_bytes == @store.map.bytes and result.peak_map_bytes == @store.peak_map_bytes
-  claim result.rewritten_pages == @store.rewritten_pages
-    and result.flushes_over_budget == @store.flushes_over_budget
+  claim result.map_bytes == @store.map.bytes and result.peak_map_bytes == @shrinker.peak_map_bytes
+  claim result.rewritten_pages == @shrinker.rewritten_pages
+    and result.flushes_over_budget == @shrinker.flushes_over_budget
 
   // Each address that has a write in the buffer is counted once.
   spec buffered = @buffer.batch.addresses()
@@ -316,7 +322,7 @@ pub fn Drive.report(self) -> Report {
   Report {
     max_error: @options.max_error,
     map_bytes: Int(@store.map.bytes),
-    peak_map_bytes: Int(@store.peak_map_bytes),
+    peak_map_bytes: Int(@shrinker.peak_map_bytes),
     table_bytes: @options.capacity * 4,
     label_bytes: @store.flash.label_size(),
     mapped_addresses: census.addresses,
@@ -327,9 +333,9 @@ pub fn Drive.report(self) -> Report {
     extra_reads: @store.extra_reads,
     flash_writes: @store.flash.writes,
     moved_pages: @store.moved_pages,
-    rewritten_pages: @store.rewritten_pages,
+    rewritten_pages: @shrinker.rewritten_pages,
     erases: @store.flash.erases,
-    flushes_over_budget: @store.flushes_over_budget,
+    flushes_over_budget: @shrinker.flushes_over_budget,
   }
 }
 
@@ -373,27 +379,33 @@ fn Drive.checked_address(self, address: Int, page_size: Size) -> u32 fails Probl
   u32(address)
 }
 
-fn flush_buffer(edit buffer: WriteBuffer, edit target: Store, budget: ByteCount?) {
-  proved require target.is_settled() and buffer.batch.page_size == target.flash.page_size
-  proved require every address in buffer.batch.addresses() { address < target.map.capacity }
-  claim target.is_settled() and target.has_shape_of(old target)
+fn flush_buffer(
+  edit buffer: WriteBuffer,
+  edit store: Store,
+  edit shrinker: Shrinker,
+  budget: ByteCount?,
+) {
+  proved require store.is_settled() and buffer.batch.page_size == store.flash.page_size
+  proved require every address in buffer.batch.addresses() { address < store.map.capacity }
+  claim store.is_settled() and store.has_shape_of(old store)
   claim buffer.count() == 0 and buffer.batch.page_size == old buffer.batch.page_size
   claim every address: u32 {
-    target.stored(address)
-      == ((old buffer.batch).page_for(address) else (old target).stored(address))
+    store.stored(address) == ((old buffer.batch).page_for(address) else (old store).stored(address))
   }
 
   claim if (old buffer).count() > 0 {
-    target.has_kept_budget(old target, budget)
-      and target.peak_map_bytes >= max(old target.peak_map_bytes, target.map.bytes)
+    shrinker.has_kept_budget(old shrinker, store.map, budget)
+      and shrinker.peak_map_bytes >= max(old shrinker.peak_map_bytes, store.map.bytes)
   } else {
-    identical(target, old target) and identical(buffer, old buffer)
+    identical(store, old store)
+      and identical(shrinker, old shrinker)
+      and identical(buffer, old buffer)
   }
 
-  claim if budget is none { target.rewritten_pages == old target.rewritten_pages }
+  claim if budget is none { shrinker.rewritten_pages == old shrinker.rewritten_pages }
 
   if buffer.count() == 0 { return }
 
-  buffer.drain((edit pages) => target.write(edit pages))
-  target.finish_flush(budget)
+  buffer.drain((edit pages) => store.write(edit pages))
+  shrinker.finish_flush(edit store, budget)
 }

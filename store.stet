@@ -17,9 +17,6 @@ pub type Store {
   pub readonly reads: Int = 0,
   pub readonly extra_reads: Int = 0,
   pub readonly moved_pages: Int = 0,
-  pub readonly rewritten_pages: Int = 0,
-  pub readonly flushes_over_budget: Int = 0,
-  pub readonly peak_map_bytes: i128,
 }
   claim @flash.label_reach == @map.max_error and @moving.page_size == @flash.page_size
   claim @flash.pages_per_block == @blocks.pages_per_block
@@ -57,16 +54,6 @@ pub spec fn Store.is_settled(self) -> Bool {
   }
 }
 
-// Since `before`, one flush has ended. It left the map within the budget, or else it left no group
-// worth rewriting and was counted.
-pub spec fn Store.has_kept_budget(self, before: Store, budget: Int?) -> Bool {
-  if budget is some(limit) and @map.bytes > limit {
-    @map.has_nothing_to_rewrite() and @flushes_over_budget == before.flushes_over_budget + 1
-  } else {
-    @flushes_over_budget == before.flushes_over_budget
-  }
-}
-
 pub fn Store.new(
   take map: AddressMap,
   block_count: Size,
@@ -83,7 +70,6 @@ pub fn Store.new(
 
   Store {
     flash: Flash(block_count, pages_per_block, page_size, label_reach: map.max_error),
-    peak_map_bytes: map.bytes,
     map,
     blocks: Blocks(block_count, pages_per_block),
     moving: Batch(page_size),
@@ -107,6 +93,39 @@ pub fn Store.read_into(edit self, address: u32, edit out: [u8]) -> Bool {
   counter.add(edit @reads, 1)
   if @fetch(guess, address, edit out) != guess { counter.add(edit @extra_reads, 1) }
   true
+}
+
+// Reads the newest page of each of a group's addresses. These don't count as a caller's reads.
+pub fn Store.read_group(edit self, index: Size) -> Batch {
+  proved require index < @map.groups.size
+  claim @flash.pages() == (old @flash).pages()
+    and @flash.fill_levels() == (old @flash).fill_levels()
+  claim every address in result.addresses() {
+    address / group_size == index and address < @map.capacity
+  }
+
+  claim result.page_size == @flash.page_size
+    and @flash.reads <= old @flash.reads + 2 * result.count()
+  claim every address: u32 {
+    result.page_for(address) == if address / group_size == index { @stored(address) } else { none }
+  }
+
+  first = index * group_size
+  var pages = Batch(@flash.page_size), page = List.filled(@flash.page_size, u8(0))
+  for address in first..min(first + group_size, @map.capacity) {
+    invariant @flash.pages() == (old @flash).pages()
+      and @flash.fill_levels() == (old @flash).fill_levels()
+    invariant pages.page_size == @flash.page_size and pages.count() <= address - first
+    invariant every other: u32 {
+      pages.page_for(other) == if first <= other < address { @stored(other) } else { none }
+    }
+
+    guess = @map.guess(u32(address)) else continue
+    _ = @fetch(guess, u32(address), edit page)
+    pages.push(u32(address), page)
+  }
+
+  pages
 }
 
 // Copies an address's page to `out`, starting from the map's guess, and returns where it was.
@@ -241,104 +260,6 @@ fn Store.make_room(edit self) {
     @reclaim(victim)
   }
 }
-
-pub fn Store.compact(edit self) {
-  claim guesses_of(@map) == guesses_of(old @map) and @map.is_compacted()
-  claim every address: u32 { @map.predictions(address).size <= 1 }
-
-  @map.compact()
-}
-
-// Shrinks the map to its budget after a flush's writes, and counts the flush if that falls short.
-pub fn Store.finish_flush(edit self, budget: Int?) {
-  proved require @is_settled()
-  claim @is_settled() and @has_shape_of(old self) and @has_kept_budget(old self, budget)
-  claim every address: u32 { @stored(address) == (old self).stored(address) }
-  claim @peak_map_bytes == max(old @peak_map_bytes, max(old @map.bytes, @map.bytes))
-  claim if budget is none { @rewritten_pages == old @rewritten_pages }
-
-  @note_peak()
-  if budget is some(target) and not @shrink(target) { counter.add(edit @flushes_over_budget, 1) }
-}
-
-// Compacts the map and rewrites its largest groups, until it's within the target or no group is
-// worth rewriting. Returns whether it's within.
-pub fn Store.shrink(edit self, target: Int) -> Bool {
-  proved require @is_settled()
-  claim @is_settled() and @has_shape_of(old self)
-  claim every address: u32 { @stored(address) == (old self).stored(address) }
-  claim result == (@map.bytes <= target) and (result or @map.has_nothing_to_rewrite())
-  claim if old @map.bytes <= target {
-    identical(self, old self)
-  } else {
-    @peak_map_bytes == max(old @peak_map_bytes, @map.bytes)
-  }
-
-  if @map.bytes <= target { return true }
-
-  @compact()
-  while @map.bytes > target and @map.next_to_rewrite() is some(index) {
-    invariant every address: u32 { @stored(address) == (old self).stored(address) }
-
-    // A rewrite may enlarge the map, but it always leaves one group fewer with a new write.
-    decreases @map.has_new_write.count_of(true)
-
-    @rewrite(index)
-    @compact()
-  }
-
-  @note_peak()
-  @map.bytes <= target
-}
-
-// Writes a group's pages again, side by side, so that few lines can serve them all.
-fn Store.rewrite(edit self, index: Size) {
-  proved require @is_settled() and @map.is_worth_rewriting(index)
-  claim @is_settled() and @has_shape_of(old self)
-  claim every address: u32 { @stored(address) == (old self).stored(address) }
-  claim @map.has_new_write == (old @map.has_new_write).with_item_at(index, false)
-
-  var pages = @read_group(index)
-  counter.add(edit @rewritten_pages, pages.count())
-  @write(edit pages)
-  @map.note_rewrite(index)
-}
-
-// Reads the newest page of each of a group's addresses. These don't count as a caller's reads.
-fn Store.read_group(edit self, index: Size) -> Batch {
-  proved require index < @map.has_new_write.size
-  claim @flash.pages() == (old @flash).pages()
-    and @flash.fill_levels() == (old @flash).fill_levels()
-  claim every address in result.addresses() {
-    address / group_size == index and address < @map.capacity
-  }
-
-  claim result.page_size == @flash.page_size
-    and @flash.reads <= old @flash.reads + 2 * result.count()
-  claim every address: u32 {
-    result.page_for(address) == if address / group_size == index { @stored(address) } else { none }
-  }
-
-  first = index * group_size
-  var pages = Batch(@flash.page_size), page = List.filled(@flash.page_size, u8(0))
-  for address in first..min(first + group_size, @map.capacity) {
-    invariant @flash.pages() == (old @flash).pages()
-      and @flash.fill_levels() == (old @flash).fill_levels()
-    invariant pages.page_size == @flash.page_size and pages.count() <= address - first
-    invariant every other: u32 {
-      pages.page_for(other) == if first <= other < address { @stored(other) } else { none }
-    }
-
-    guess = @map.guess(u32(address)) else continue
-    _ = @fetch(guess, u32(address), edit page)
-    pages.push(u32(address), page)
-  }
-
-  pages
-}
-
-// The peak leaves out the sizes that the map passes through while it's being changed.
-pub fn Store.note_peak(edit self) { @peak_map_bytes = max(@peak_map_bytes, @map.bytes) }
 
 // Programs a run on the open block's next pages, and points the map at them.
 fn Store.place(edit self, run: [u32], pages: Batch, start: Size) {
@@ -496,4 +417,17 @@ fn is_live(label: Label, map: AddressMap) -> Bool {
   proved require label.address < map.capacity
 
   label.lists_page(map.guess(label.address) else panic("every address on flash is in the map"))
+}
+
+pub fn Store.compact(edit self) {
+  claim guesses_of(@map) == guesses_of(old @map) and @map.is_compacted()
+  claim every address: u32 { @map.predictions(address).size <= 1 }
+
+  @map.compact()
+}
+
+pub fn Store.note_rewrite(edit self, index: Size) {
+  proved require index < @map.groups.size
+
+  @map.note_rewrite(index)
 }
