@@ -84,7 +84,7 @@ pub type Drive {
     and @buffer.batch.page_size == @options.page_size
   claim @store.flash.pages_per_block == @options.pages_per_block
     and @store.flash.pages().size == flash_pages_for(@options)
-  claim @store.is_settled()
+  claim @shrinker.is_in_step(@store)
   claim @shrinker.peak_map_bytes >= @store.map.bytes
   claim @buffer.count() < @options.buffer_pages
   claim every address in @buffer.batch.addresses() { address < @options.capacity }
@@ -294,7 +294,7 @@ pub fn Drive.shrink(edit self, target: ByteCount) -> Bool {
   claim never panics except [counter.add]
   claim terminates
   claim result == (@store.map.bytes <= target)
-  claim result or @store.map.has_nothing_to_rewrite()
+  claim result or @shrinker.queue.has_nothing_to_rewrite(@store.map)
   claim if old @store.map.bytes <= target { identical(self, old self) }
   claim identical(@buffer, old @buffer)
 
@@ -385,9 +385,9 @@ fn flush_buffer(
   edit shrinker: Shrinker,
   budget: ByteCount?,
 ) {
-  proved require store.is_settled() and buffer.batch.page_size == store.flash.page_size
+  proved require shrinker.is_in_step(store) and buffer.batch.page_size == store.flash.page_size
   proved require every address in buffer.batch.addresses() { address < store.map.capacity }
-  claim store.is_settled() and store.has_shape_of(old store)
+  claim shrinker.is_in_step(store) and store.has_shape_of(old store)
   claim buffer.count() == 0 and buffer.batch.page_size == old buffer.batch.page_size
   claim every address: u32 {
     store.stored(address) == ((old buffer.batch).page_for(address) else (old store).stored(address))
@@ -406,6 +406,6 @@ fn flush_buffer(
 
   if buffer.count() == 0 { return }
 
-  buffer.drain((edit pages) => store.write(edit pages))
+  buffer.drain((edit pages) => shrinker.write_flushed(edit store, edit pages))
   shrinker.finish_flush(edit store, budget)
 }

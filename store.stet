@@ -46,6 +46,11 @@ pub spec fn Store.has_shape_of(self, other: Store) -> Bool {
     and @blocks.pages_per_block == other.blocks.pages_per_block
 }
 
+// Since `before`, the store has only written and moved pages.
+pub spec fn Store.has_only_written(self, before: Store) -> Bool {
+  @has_shape_of(before) and @map.has_only_learned(before.map)
+}
+
 // Between calls, the blocks' counts agree with the flash and the map.
 pub spec fn Store.is_settled(self) -> Bool {
   @moving.count() == 0 and every block in 0..@blocks.count {
@@ -161,16 +166,18 @@ fn Store.try_page(edit self, page: u32, address: u32, edit out: [u8]) -> u32 {
   })
 }
 
-// Writes a batch in order of address, with one run for each block that it reaches.
-pub fn Store.write(edit self, edit pages: Batch) {
+// Writes a batch in order of address, with one run for each block that it reaches. Returns the
+// addresses in that order.
+pub fn Store.write(edit self, edit pages: Batch) -> List<u32> {
   proved require @is_settled() and pages.page_size == @flash.page_size
   proved require every address in pages.addresses() { address < @map.capacity }
-  claim @is_settled() and @has_shape_of(old self)
+  claim @is_settled() and @has_only_written(old self)
   claim every address: u32 {
     @stored(address) == ((old pages).page_for(address) else (old self).stored(address))
   }
 
-  claim address_map.has_noted(old @map.has_new_write, @map.has_new_write, (old pages).addresses())
+  claim every address: u32 { result.has(address) == (old pages).addresses().has(address) }
+  claim @map.has_marked(result)
 
   addresses = pages.sort()
   prove every address in addresses { address < @map.capacity } by {
@@ -179,7 +186,8 @@ pub fn Store.write(edit self, edit pages: Batch) {
 
   var done = 0
   while done < addresses.size {
-    invariant 0 <= done <= addresses.size and @is_settled() and @has_shape_of(old self)
+    invariant 0 <= done <= addresses.size and @is_settled() and @has_only_written(old self)
+    invariant @map.has_marked(addresses[..done])
     invariant every i in 0..done { @stored(addresses[i]) == pages.pages()[i] }
     invariant every address: u32 {
       addresses[..done].has(address) or @stored(address) == (old self).stored(address)
@@ -193,19 +201,13 @@ pub fn Store.write(edit self, edit pages: Batch) {
     done += run.size
   }
 
-  @map.note_writes(addresses)
-  proof noting_ignores_order(
-    old @map.has_new_write,
-    @map.has_new_write,
-    addresses,
-    (old pages).addresses(),
-  )
+  addresses
 }
 
 // Puts a run in the open block, in place of its addresses' older pages.
 fn Store.write_run(edit self, run: [u32], pages: Batch, start: Size) {
   proved require @is_settled() and @can_place(run, pages, start)
-  claim @is_settled() and @has_shape_of(old self)
+  claim @is_settled() and @has_only_written(old self) and @map.has_marked(run)
   claim every i, address in run { @stored(address) == pages.pages()[start + i] }
   claim every address: u32 {
     run.has(address) or @stored(address) == (old self).stored(address)
@@ -246,7 +248,7 @@ fn release_all(edit counts: Blocks, map: AddressMap, run: [u32]) {
 // Opens another block if this one is full.
 fn Store.make_room(edit self) {
   proved require @is_settled()
-  claim @is_settled() and @has_shape_of(old self) and @blocks.room > 0
+  claim @is_settled() and @has_only_written(old self) and @blocks.room > 0
   claim every address: u32 { @stored(address) == (old self).stored(address) }
 
   if @blocks.room == 0 and @blocks.open_next() is some(victim) {
@@ -265,7 +267,7 @@ fn Store.make_room(edit self) {
 fn Store.place(edit self, run: [u32], pages: Batch, start: Size) {
   proved require @can_place(run, pages, start)
   proved require @flash.fill_levels()[@blocks.open] == @blocks.fill_level(@blocks.open)
-  claim @has_shape_of(old self)
+  claim @has_only_written(old self) and @map.has_marked(run)
   claim every i, address in run { @stored(address) == pages.pages()[start + i] }
   claim every address: u32 {
     run.has(address) or @stored(address) == (old self).stored(address)
@@ -310,7 +312,7 @@ fn Store.place(edit self, run: [u32], pages: Batch, start: Size) {
 // Segments may still point into it, but only for addresses that newer segments hide.
 fn Store.reclaim(edit self, victim: Victim) {
   proved require @is_settled_but_for(victim) and victim.live_pages < @blocks.room
-  claim @is_settled() and @has_shape_of(old self) and @blocks.room > 0
+  claim @is_settled() and @has_only_written(old self) and @blocks.room > 0
   claim every address: u32 { @stored(address) == (old self).stored(address) }
 
   if victim.live_pages >= @flash.pages_per_block { panic("there are more pages than addresses") }
@@ -332,7 +334,7 @@ fn Store.reclaim(edit self, victim: Victim) {
 fn Store.move_out(edit self, victim: Victim) {
   proved require @is_settled_but_for(victim) and 0 < victim.live_pages < @blocks.room
   claim @is_settled_but_for(Victim { block: victim.block, live_pages: 0 })
-  claim @has_shape_of(old self) and @blocks.room > 0
+  claim @has_only_written(old self) and @blocks.room > 0
   claim every address: u32 { @stored(address) == (old self).stored(address) }
 
   spec owners = @owners()
@@ -419,15 +421,9 @@ fn is_live(label: Label, map: AddressMap) -> Bool {
   label.lists_page(map.guess(label.address) else panic("every address on flash is in the map"))
 }
 
-pub fn Store.compact(edit self) {
-  claim guesses_of(@map) == guesses_of(old @map) and @map.is_compacted()
-  claim every address: u32 { @map.predictions(address).size <= 1 }
+// Only the store may change its map, so a compaction passes through here. It moves no page.
+pub fn Store.compact_next(edit self) -> Size? {
+  claim guesses_of(@map) == guesses_of(old @map)
 
-  @map.compact()
-}
-
-pub fn Store.note_rewrite(edit self, index: Size) {
-  proved require index < @map.groups.size
-
-  @map.note_rewrite(index)
+  @map.compact_next()
 }

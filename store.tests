@@ -4,7 +4,7 @@ import ./device/batch { WriteBuffer }
 fn Store.write_version(edit self, addresses: [u8], version: u8) {
   var buffer = WriteBuffer(2)
   for address in addresses { buffer.put(address, [address, version]) }
-  buffer.drain((edit pages) => @write(edit pages))
+  buffer.drain((edit pages) => { _ = @write(edit pages) })
 }
 
 fn Store.version_of(edit self, address: u8) -> u8? {
@@ -43,7 +43,7 @@ test "reclaiming a block moves only the newest copies, as one run" {
   expect store.flash.erases == 1 and store.moved_pages == 4
   expect List.filled_by(6, address => store.version_of(u8(address))) == [none, 3, 2, 3, 3, none]
 
-  store.compact()
+  while store.compact_next() is not none {}
   expect store.map.census().segments == 2
 }
 

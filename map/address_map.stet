@@ -4,14 +4,10 @@
 import ./group { Group, top }
 import ./line { Span }
 import ./offsets { Offsets }
-import ./ranking { Ranking }
 import ./worklist { Worklist }
 import ../order { ascends }
 
 pub const group_size = 256
-
-// What a group takes with two lines that each cover a regular stride.
-const two_plain_lines_size = 50
 
 pub type AddressMap {
   pub readonly capacity: Size,
@@ -20,21 +16,12 @@ pub type AddressMap {
   pub readonly groups: List<Group>,
   // The groups' sizes, added up. It's this wide so that no sizes can overflow it.
   pub readonly bytes: i128,
-  // The groups that have changed since the last compaction, which left all of the others flat.
-  changed: Worklist,
-  // Whether each group has been written to since it was last rewritten. A moved page doesn't count.
-  pub readonly has_new_write: List<Bool>,
-  // Each group's `rewrite_score`, as of the last compaction.
-  scores: Ranking,
+  // The groups that have learned a run since `compact_next` last took them. The others are flat.
+  to_compact: Worklist,
 }
-  claim @groups.size == @capacity.ceil_div(group_size)
-  claim @changed.limit() == @groups.size
-    and @has_new_write.size == @groups.size
-    and @scores.size == @groups.size
+  claim @groups.size == @capacity.ceil_div(group_size) and @to_compact.limit() == @groups.size
   claim @bytes == total_size(@groups)
-  claim every index, each_group in @groups {
-    @changed.has(index) or is_up_to_date(each_group, @has_new_write[index], @scores.score(index))
-  }
+  claim every index, each_group in @groups { @to_compact.has(index) or is_flat(each_group) }
 
 spec fn total_size(groups: [Group]) -> Int { groups.sum(each_group => each_group.memory_size()) }
 
@@ -42,27 +29,30 @@ proof fn total_size_fits(groups: [Group]) {
   claim 0 <= total_size(groups) <= groups.size * (1 << 57)
 }
 
-// The group is flat, and has the score that it should.
-spec fn is_up_to_date(candidate: Group, has_new_write: Bool, score: Int) -> Bool {
-  score == (if has_new_write and is_fragmented(candidate) { candidate.memory_size() } else { 0 })
-    and every offset: u8 { candidate.predictions(offset).size <= 1 }
+spec fn is_flat(candidate: Group) -> Bool {
+  every offset: u8 { candidate.predictions(offset).size <= 1 }
 }
 
-spec fn is_fragmented(candidate: Group) -> Bool {
-  candidate.segments() > 2 or (candidate.segments() == 2 and candidate.memory_size() > 50)
-}
+pub spec fn AddressMap.needs_compacting(self, index: Int) -> Bool { @to_compact.has(index) }
 
-// Nothing has changed since the last compaction.
+// How many groups need compacting.
+pub spec fn AddressMap.backlog(self) -> Int { @to_compact.count() }
+
 pub spec fn AddressMap.is_compacted(self) -> Bool {
-  every index: Int { not @changed.has(index) }
+  every index: Int { not @needs_compacting(index) }
 }
 
-pub spec fn AddressMap.is_worth_rewriting(self, index: Int) -> Bool {
-  0 <= index < @groups.size and @has_new_write[index] and is_fragmented(@groups[index])
+// Since `before`, no group has been taken for compacting, and any that has changed now needs it.
+pub spec fn AddressMap.has_only_learned(self, before: AddressMap) -> Bool {
+  @groups.size == before.groups.size and every index in 0..@groups.size {
+    @needs_compacting(index)
+      or (not before.needs_compacting(index) and identical(@groups[index], before.groups[index]))
+  }
 }
 
-pub spec fn AddressMap.has_nothing_to_rewrite(self) -> Bool {
-  every index: Int { not @is_worth_rewriting(index) }
+// The groups of these addresses all need compacting.
+pub spec fn AddressMap.has_marked(self, addresses: [u32]) -> Bool {
+  every address in addresses { @needs_compacting(address / group_size) }
 }
 
 // `overlaps` counts an address once for each segment that covers it from beneath a newer one.
@@ -84,13 +74,6 @@ pub spec fn is_laid_over(before: [Int], after: [Int], page: Int, max_error: u8) 
     and every layer in 1..after.size { before.has(after[layer]) }
 }
 
-// The groups of these addresses have a new write, and the others are as they were.
-pub spec fn has_noted(before: [Bool], after: [Bool], addresses: [u32]) -> Bool {
-  after.size == before.size and every index in 0..after.size {
-    after[index] == (before[index] or any address in addresses { address / group_size == index })
-  }
-}
-
 // With `compact_after`, a group compacts itself each time that it has learned that many pages.
 pub fn AddressMap.new(capacity: Size, max_error: u8, compact_after: u32? = none) -> AddressMap {
   claim result.max_error == max_error and result.capacity == capacity
@@ -103,9 +86,7 @@ pub fn AddressMap.new(capacity: Size, max_error: u8, compact_after: u32? = none)
     compact_after,
     groups: List.filled(count, Group()),
     bytes: count * Group().memory_size(),
-    changed: Worklist(count),
-    has_new_write: List.filled(count, false),
-    scores: Ranking(count),
+    to_compact: Worklist(count),
   }
 }
 
@@ -123,6 +104,7 @@ pub fn AddressMap.learn(edit self, run: [u32], first_page: u32) {
   proved require ascends(run) and run[run.size - 1] < @capacity
   proved require first_page + run.size - 1 <= u32.max_value()
   claim @max_error == old @max_error and @capacity == old @capacity
+  claim @has_only_learned(old self) and @has_marked(run)
 
   // The new segments are within the error and the run, for every address that they cover.
   claim every i, address in run {
@@ -180,6 +162,7 @@ fn AddressMap.learn_in_group(edit self, run: [u32], offsets: [u8], first_page: u
   proved require every i in 0..run.size { run[i] == run[0] / group_size * group_size + offsets[i] }
   proved require span.first <= first_page and first_page + run.size - 1 <= span.last
   claim @max_error == old @max_error and @capacity == old @capacity
+  claim @has_only_learned(old self) and @has_marked(run)
   claim every i, address in run {
     is_laid_over((old self).predictions(address), @predictions(address), first_page + i, @max_error)
       and span.first <= @predictions(address)[0] <= span.last
@@ -190,7 +173,7 @@ fn AddressMap.learn_in_group(edit self, run: [u32], offsets: [u8], first_page: u
   }
 
   index = run[0] / group_size
-  @changed.add(index)
+  @to_compact.add(index)
   proof total_size_fits(@groups)
   change_group(edit @groups, edit @bytes, index, (edit target) => {
     add_lines(edit target, offsets, first_page, span, @max_error)
@@ -237,73 +220,30 @@ fn add_lines(edit target: Group, offsets: [u8], first_page: u32, span: Span, max
   }
 }
 
-// Leaves each address covered by just one segment. No guess changes.
-pub fn AddressMap.compact(edit self) {
+// Compacts one of the groups that need it, so that each of its addresses is covered by just one
+// segment, and returns its index. It returns none once the whole map is compacted.
+pub fn AddressMap.compact_next(edit self) -> Size? {
   claim @max_error == old @max_error and @capacity == old @capacity
   claim every address: u32 {
-    @predictions(address) == top((old self).predictions(address))
+    top(@predictions(address)) == top((old self).predictions(address))
   }
 
-  claim @is_compacted()
-
-  while @changed.pop() is some(index) {
-    invariant every i, each_group in @groups {
-      every offset: u8 {
-        top(each_group.predictions(offset)) == top((old @groups)[i].predictions(offset))
-      }
-    }
-
-    decreases @changed.count()
-
-    proof total_size_fits(@groups)
-    change_group(edit @groups, edit @bytes, index, (edit target) => target.flatten())
-    @scores.set(index, rewrite_score(@groups[index], @has_new_write[index]))
+  claim every index in 0..@groups.size {
+    result == index
+      or (@needs_compacting(index) == (old self).needs_compacting(index)
+        and identical(@groups[index], (old @groups)[index]))
   }
-}
 
-// A group's size if it's worth rewriting, and otherwise 0.
-fn rewrite_score(candidate: Group, has_new_write: Bool) -> Size {
-  if not has_new_write { return 0 }
-
-  (segments, size) = (candidate.segment_count(), candidate.memory_size())
-  if segments > 2 or (segments == 2 and size > two_plain_lines_size) { size } else { 0 }
-}
-
-// The largest group that's worth rewriting, or the first in a tie.
-pub fn AddressMap.next_to_rewrite(self) -> Size? {
-  proved require @is_compacted()
-  claim if result is some(chosen) {
-    @is_worth_rewriting(chosen) and every index, other in @groups {
-      if @is_worth_rewriting(index) {
-        other.memory_size() + Int(index < chosen) <= @groups[chosen].memory_size()
-      }
-    }
+  claim if result is some(index) {
+    index < @groups.size and @backlog() < (old self).backlog()
   } else {
-    @has_nothing_to_rewrite()
+    @is_compacted() and every address: u32 { @predictions(address).size <= 1 }
   }
 
-  @scores.leader()
-}
-
-pub fn AddressMap.note_writes(edit self, addresses: [u32]) {
-  proved require every address in addresses { address < @capacity }
-  claim has_noted(old @has_new_write, @has_new_write, addresses)
-
-  for address in addresses {
-    index = address / group_size
-    if not @has_new_write[index] {
-      @has_new_write[index] = true
-      @changed.add(index)
-    }
-  }
-}
-
-pub fn AddressMap.note_rewrite(edit self, index: Size) {
-  proved require index < @has_new_write.size
-  claim @has_new_write == (old @has_new_write).with_item_at(index, false)
-
-  @has_new_write[index] = false
-  @changed.add(index)
+  index = try @to_compact.pop()
+  proof total_size_fits(@groups)
+  change_group(edit @groups, edit @bytes, index, (edit target) => target.flatten())
+  index
 }
 
 // Walks the whole map.

@@ -1,5 +1,9 @@
 import random
 
+fn AddressMap.compact(edit self) {
+  while @compact_next() is not none {}
+}
+
 test "a newer segment hides only the addresses that it covers" {
   var map = AddressMap(256, 0)
   map.learn([10, 11, 12, 13, 14], 100)
@@ -52,12 +56,12 @@ test "a group compacts itself once it has learned enough pages" {
   expect overlaps == [2, 4, 2, 4, 6, 2]  // The other group's two stay.
 }
 
-const test_capacity = 600
+pub const test_capacity = 600
 
 // Run n starts at page n * run_spacing, so a guess shows which run it came from.
-const run_spacing = 1000
+pub const run_spacing = 1000
 
-fn random_run(edit rng: random.Rng) -> List<u32> {
+pub fn random_run(edit rng: random.Rng) -> List<u32> {
   var run = List<u32>(), address = rng.below(test_capacity)
   (size, widest_step) = (1 << rng.below(9), 1 << rng.below(7))
   while run.size < size and address < test_capacity {
@@ -196,42 +200,5 @@ test "a compaction is the same as flattening every group" (seed: Int) {
     for edit each_group in expected { each_group.flatten() }
     map.compact()
     expect map.groups == expected and map.bytes == added_up_size(map)
-  }
-}
-
-// Looks at every group, to find the one that should be rewritten next.
-fn slow_next_to_rewrite(map: AddressMap, written: Set<Int>) -> Int? {
-  var best: Int? = none, most_bytes = 0
-  for index, each_group in map.groups {
-    var segments = 0
-    each_group.each_segment((_, _) => { segments += 1 })
-    size = each_group.memory_size()
-    if written.has(index)
-        and (segments > 2 or (segments == 2 and size > 50))
-        and size > most_bytes {
-      (best, most_bytes) = (index, size)
-    }
-  }
-
-  best
-}
-
-test "the next group to rewrite is the largest that's worth rewriting" (seed: Int) {
-  var rng = random.new(seed), map = AddressMap(test_capacity, 16), written = Set<Int>()
-  for number in 0..40 {
-    run = random_run(edit rng)
-    map.learn(run, u32(number * run_spacing))
-    if rng.chance(0.5) {
-      map.note_writes(run)
-      for address in run { written.add(address / 256) }
-    }
-
-    if rng.chance(0.3) { continue }
-    map.compact()
-    expect map.next_to_rewrite() == slow_next_to_rewrite(map, written)
-    if rng.chance(0.3) and map.next_to_rewrite() is some(index) {
-      map.note_rewrite(index)
-      written.swap_remove(index)
-    }
   }
 }

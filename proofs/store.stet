@@ -173,12 +173,6 @@ proof fn new_run_is_owned(
     == reassigned(owners_of(before, pages_per_block), run, block)
 }
 
-proof fn noting_ignores_order(before: [Bool], after: [Bool], sorted: [u32], unsorted: [u32]) {
-  require address_map.has_noted(before, after, sorted)
-  require every address: u32 { sorted.has(address) == unsorted.has(address) }
-  claim address_map.has_noted(before, after, unsorted)
-}
-
 // Counting live pages
 
 // The owners after a run's addresses have moved to a block.
