@@ -70,14 +70,14 @@ pub type Drive {
   store: Store,
   shrinker: Shrinker,
 }
-  claim @store.map.capacity == @options.capacity and @store.map.max_error <= @options.max_error
+  claim @store.map.capacity == @options.capacity and @store.map.max_miss <= @options.max_error
   // A label that's cut short has as many neighbors as fit. Any other drive uses the whole error.
   claim if @options.label_room is some(room) and room < full_label_bytes(@options) {
-    places = 2 * @store.map.max_error + 1
+    places = 2 * @store.map.max_miss + 1
     @store.flash.label_size() == bytes_to_list(places)
       and bytes_to_list(places) <= room < bytes_to_list(places + 2)
   } else {
-    @store.map.max_error == @options.max_error
+    @store.map.max_miss == @options.max_error
       and @store.flash.label_size() == full_label_bytes(@options)
   }
   claim @store.flash.page_size == @options.page_size
@@ -169,7 +169,7 @@ pub fn Drive.new(options: Options) -> Drive fails Problem {
   flash_pages = block_count * options.pages_per_block
   if flash_pages > max_flash_pages { fail :too_much_flash(flash_pages) }
 
-  // One label has to correct any miss, so the lines are fitted to within its reach.
+  // One label has to correct any miss, so a guess may only be off by a label's reach.
   map = AddressMap(options.capacity, reach, options.compact_after)
   Drive {
     options,

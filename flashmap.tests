@@ -264,7 +264,7 @@ test "the later of two first guesses wins a tie" {
     is Report { segments: 2, map_bytes: 85, reads: 10, extra_reads: 4, .. }
 }
 
-test "a report asks for no more label room than a block's pages can fill" {
+test "a report's label lists no more pages than a block has" {
   (pages_per_block, max_error, listed) = each<(PageCount, u8, Int)>((16, 16, 16), (256, 255, 256))
   drive = Drive(Options { capacity: 4096, page_size: 1, pages_per_block, max_error })
   expect drive.report().label_bytes == listed * 4 + 2

@@ -28,7 +28,7 @@ pub data Report {
   flash_writes: Int,
   // Live pages that were moved so that their blocks could be erased.
   moved_pages: Int,
-  // Pages that were written again to shrink the map. Those that made room for them count as moved.
+  // Pages that were written again to shrink the map. It leaves out any that were moved meanwhile.
   rewritten_pages: Int,
   erases: Int,
   // Flushes that left the map over its budget, even after shrinking it.

@@ -18,7 +18,7 @@ pub type Store {
   pub readonly extra_reads: Int = 0,
   pub readonly moved_pages: Int = 0,
 }
-  claim @flash.label_reach == @map.max_error and @moving.page_size == @flash.page_size
+  claim @flash.label_reach == @map.max_miss and @moving.page_size == @flash.page_size
   claim @flash.pages_per_block == @blocks.pages_per_block
     and @flash.fill_levels().size == @blocks.count
   claim @map.capacity < (@blocks.count - 1) * @blocks.pages_per_block and @map.capacity < 1 << 32
@@ -37,10 +37,10 @@ pub spec fn Store.stored(self, address: u32) -> [u8]? {
   stored_in(@flash.pages(), guesses_of(@map), address)
 }
 
-// The two have the same sizes and the same error.
+// The two have the same sizes and the same `max_miss`.
 pub spec fn Store.has_shape_of(self, other: Store) -> Bool {
   @map.capacity == other.map.capacity
-    and @map.max_error == other.map.max_error
+    and @map.max_miss == other.map.max_miss
     and @flash.page_size == other.flash.page_size
     and @blocks.count == other.blocks.count
     and @blocks.pages_per_block == other.blocks.pages_per_block
@@ -74,7 +74,7 @@ pub fn Store.new(
   claim every address: u32 { result.stored(address) is none }
 
   Store {
-    flash: Flash(block_count, pages_per_block, page_size, label_reach: map.max_error),
+    flash: Flash(block_count, pages_per_block, page_size, label_reach: map.max_miss),
     map,
     blocks: Blocks(block_count, pages_per_block),
     moving: Batch(page_size),
@@ -87,7 +87,7 @@ pub fn Store.read_into(edit self, address: u32, edit out: [u8]) -> Bool {
   claim @stored(address) == if result { out } else { none }
   claim @flash.pages() == (old @flash).pages()
     and @flash.fill_levels() == (old @flash).fill_levels()
-  claim if @map.max_error == 0 { @extra_reads == old @extra_reads }
+  claim if @map.max_miss == 0 { @extra_reads == old @extra_reads }
   claim @flash.reads <= old @flash.reads + 2
   claim if not result { @flash.reads == old @flash.reads and out == old out }
   claim @reads == old @reads + Int(result)
@@ -195,8 +195,8 @@ pub fn Store.write(edit self, edit pages: Batch) -> List<u32> {
 
     decreases addresses.size - done
 
-    @make_room()
-    run = addresses[done..].first_items(@blocks.room)
+    @open_block_if_full()
+    run = addresses[done..].first_items(@blocks.free_pages)
     @write_run(run, pages, done)
     done += run.size
   }
@@ -245,13 +245,13 @@ fn release_all(edit counts: Blocks, map: AddressMap, run: [u32]) {
   }
 }
 
-// Opens another block if this one is full.
-fn Store.make_room(edit self) {
+// Leaves the open block with a free page, which may take reclaiming another.
+fn Store.open_block_if_full(edit self) {
   proved require @is_settled()
-  claim @is_settled() and @has_only_written(old self) and @blocks.room > 0
+  claim @is_settled() and @has_only_written(old self) and @blocks.free_pages > 0
   claim every address: u32 { @stored(address) == (old self).stored(address) }
 
-  if @blocks.room == 0 and @blocks.open_next() is some(victim) {
+  if @blocks.free_pages == 0 and @blocks.open_next() is some(victim) {
     proof some_block_has_a_stale_page(
       @owners(),
       @blocks.count,
@@ -274,7 +274,7 @@ fn Store.place(edit self, run: [u32], pages: Batch, start: Size) {
   }
 
   claim @owners() == reassigned((old self).owners(), run, @blocks.open)
-  claim @blocks.room == old @blocks.room - run.size
+  claim @blocks.free_pages == old @blocks.free_pages - run.size
   claim every block in 0..@blocks.count {
     added = if block == @blocks.open { run.size } else { 0 }
     @flash.fill_levels()[block] == (old @flash).fill_levels()[block] + added
@@ -295,7 +295,7 @@ fn Store.place(edit self, run: [u32], pages: Batch, start: Size) {
     run,
     pages.pages()[start..start + run.size],
     @blocks.pages_per_block,
-    @map.max_error,
+    @map.max_miss,
   )
   proof new_run_is_owned(
     guesses_of(old @map),
@@ -304,15 +304,15 @@ fn Store.place(edit self, run: [u32], pages: Batch, start: Size) {
     run,
     @blocks.open,
     @blocks.pages_per_block,
-    @map.max_error,
+    @map.max_miss,
   )
 }
 
 // Moves a block's live pages to the block that was just opened, as one sorted run, and erases it.
 // Segments may still point into it, but only for addresses that newer segments hide.
 fn Store.reclaim(edit self, victim: Victim) {
-  proved require @is_settled_but_for(victim) and victim.live_pages < @blocks.room
-  claim @is_settled() and @has_only_written(old self) and @blocks.room > 0
+  proved require @is_settled_but_for(victim) and victim.live_pages < @blocks.free_pages
+  claim @is_settled() and @has_only_written(old self) and @blocks.free_pages > 0
   claim every address: u32 { @stored(address) == (old self).stored(address) }
 
   if victim.live_pages >= @flash.pages_per_block { panic("there are more pages than addresses") }
@@ -327,14 +327,14 @@ fn Store.reclaim(edit self, victim: Victim) {
     guesses_of(@map),
     victim.block,
     @blocks.pages_per_block,
-    @map.max_error,
+    @map.max_miss,
   )
 }
 
 fn Store.move_out(edit self, victim: Victim) {
-  proved require @is_settled_but_for(victim) and 0 < victim.live_pages < @blocks.room
+  proved require @is_settled_but_for(victim) and 0 < victim.live_pages < @blocks.free_pages
   claim @is_settled_but_for(Victim { block: victim.block, live_pages: 0 })
-  claim @has_only_written(old self) and @blocks.room > 0
+  claim @has_only_written(old self) and @blocks.free_pages > 0
   claim every address: u32 { @stored(address) == (old self).stored(address) }
 
   spec owners = @owners()

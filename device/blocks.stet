@@ -12,12 +12,15 @@ pub type Blocks {
   pub readonly pages_per_block: PageCount,
   live: List<u32>,
   pub readonly open: Size,
-  pub readonly room: Size,
+  pub readonly free_pages: Size,  // Those of the open block.
   first_unused: Size,
   pub readonly reserve: Size,
 }
   claim @count >= 2 and @count * @pages_per_block <= 1 << 32 and @live.size == 2 * @count
-  claim @open < @count and @reserve < @count and @open != @reserve and @room <= @pages_per_block
+  claim @open < @count
+    and @reserve < @count
+    and @open != @reserve
+    and @free_pages <= @pages_per_block
   claim @first_unused == @count - 1 or (@open < @first_unused < @count and @reserve == @count - 1)
   claim is_min_tree(@live) and @live[@count + @reserve] == reserve_mark
   claim every block in 0..@count {
@@ -31,7 +34,7 @@ spec fn is_min_tree(live: [u32]) -> Bool {
 // How many of a block's pages have been handed out since it was last erased.
 pub spec fn Blocks.fill_level(self, block: Int) -> Int {
   if block == @open {
-    @pages_per_block - @room
+    @pages_per_block - @free_pages
   } else if block == @reserve or @first_unused <= block < @count - 1 {
     0
   } else {
@@ -72,7 +75,7 @@ pub fn Blocks.new(count: Size, pages_per_block: PageCount) -> Blocks {
     pages_per_block,
     live,
     open: 0,
-    room: pages_per_block,
+    free_pages: pages_per_block,
     first_unused: 1,
     reserve: count - 1,
   }
@@ -80,18 +83,18 @@ pub fn Blocks.new(count: Size, pages_per_block: PageCount) -> Blocks {
 
 // Takes pages from the open block, and returns the first of them.
 pub fn Blocks.allocate(edit self, pages: Size) -> u32 {
-  require 1 <= pages <= @room
+  require 1 <= pages <= @free_pages
   claim result == @open * @pages_per_block + (old self).fill_level(@open)
-    and @room == old @room - pages
+    and @free_pages == old @free_pages - pages
   claim every block in 0..@count {
     added = if block == @open { pages } else { 0 }
     @fill_level(block) == (old self).fill_level(block) + added
       and @live_count(block) == (old self).live_count(block) + added
   }
 
-  first_page = u32((@open + 1) * @pages_per_block - @room)
+  first_page = u32((@open + 1) * @pages_per_block - @free_pages)
   live_pages = u32(@live_pages(@open) + pages)
-  @room -= pages
+  @free_pages -= pages
   set_live(edit @live, @open, live_pages)
   first_page
 }
@@ -112,8 +115,8 @@ pub fn Blocks.release(edit self, near_page: u32) {
 // Opens an erased block. If that had to be the reserve, it returns the block with the fewest live
 // pages, and the caller has to move those out and erase it.
 pub fn Blocks.open_next(edit self) -> Victim? {
-  require @room == 0
-  claim @room == @pages_per_block and (old self).fill_level(@open) == 0
+  require @free_pages == 0
+  claim @free_pages == @pages_per_block and (old self).fill_level(@open) == 0
   claim every block in 0..@count {
     if result is some(victim) and block == victim.block {
       block == @reserve and (old self).fill_level(block) == @pages_per_block
@@ -132,14 +135,14 @@ pub fn Blocks.open_next(edit self) -> Victim? {
   }
 
   if @first_unused < @count - 1 {
-    (@open, @room) = (@first_unused, @pages_per_block)
+    (@open, @free_pages) = (@first_unused, @pages_per_block)
     @first_unused += 1
     return none
   }
 
   block = @emptiest()
   victim = Victim { block, live_pages: @live_pages(block) }
-  (@open, @room, @reserve) = (@reserve, @pages_per_block, block)
+  (@open, @free_pages, @reserve) = (@reserve, @pages_per_block, block)
   set_live(edit @live, @open, 0)
   set_live(edit @live, @reserve, reserve_mark)
   victim

@@ -37,7 +37,7 @@ test "a label stops at the ends of its run" {
 
 type BlockPages = Int where 1 <= it <= 600
 
-test "the room for a label is that of the largest one that a block can hold" (
+test "the size of a label is that of the largest one that a block can hold" (
   pages_per_block: BlockPages,
   label_reach: u8,
 ) {

@@ -1,5 +1,5 @@
 // The map from addresses to flash pages. It knows exactly which addresses have been written, and
-// where each one is to within `max_error` pages.
+// where each one is to within `max_miss` pages.
 
 import ./group { Group, top }
 import ./line { Span }
@@ -11,7 +11,9 @@ pub const group_size = 256
 
 pub type AddressMap {
   pub readonly capacity: Size,
-  pub readonly max_error: u8,
+  // How many pages a guess may be off by. A drive sets this to its labels' reach, which is less
+  // than the error in its options if they're cut short.
+  pub readonly max_miss: u8,
   compact_after: u32?,
   pub readonly groups: List<Group>,
   // The groups' sizes, added up. It's this wide so that no sizes can overflow it.
@@ -67,22 +69,22 @@ pub spec fn AddressMap.predictions(self, address: u32) -> [Int] {
 // An address's predictions are as they were, except that the hidden ones may have been dropped.
 pub spec fn is_kept(before: [Int], after: [Int]) -> Bool { after == before or after == top(before) }
 
-// An address has one new prediction, which lies on top and is within the error of `page`.
-pub spec fn is_laid_over(before: [Int], after: [Int], page: Int, max_error: u8) -> Bool {
+// An address has one new prediction, which lies on top and is within `max_miss` of `page`.
+pub spec fn is_laid_over(before: [Int], after: [Int], page: Int, max_miss: u8) -> Bool {
   after.size > 0
-    and (after[0] - page).abs() <= max_error
+    and (after[0] - page).abs() <= max_miss
     and every layer in 1..after.size { before.has(after[layer]) }
 }
 
 // With `compact_after`, a group compacts itself each time that it has learned that many pages.
-pub fn AddressMap.new(capacity: Size, max_error: u8, compact_after: u32? = none) -> AddressMap {
-  claim result.max_error == max_error and result.capacity == capacity
+pub fn AddressMap.new(capacity: Size, max_miss: u8, compact_after: u32? = none) -> AddressMap {
+  claim result.max_miss == max_miss and result.capacity == capacity
   claim every address: u32 { result.predictions(address) == [] }
 
   count = capacity.ceil_div(group_size)
   AddressMap {
     capacity,
-    max_error,
+    max_miss,
     compact_after,
     groups: List.filled(count, Group()),
     bytes: count * Group().memory_size(),
@@ -90,7 +92,7 @@ pub fn AddressMap.new(capacity: Size, max_error: u8, compact_after: u32? = none)
   }
 }
 
-// Returns a page that's within the error of the address's newest page, and in the same run.
+// Returns a page that's within `max_miss` of the address's newest page, and in the same run.
 pub fn AddressMap.guess(self, address: u32) -> u32? {
   proved require address < @capacity
   claim top(@predictions(address)) == if result is some(page) { [Int(page)] } else { [] }
@@ -103,12 +105,12 @@ pub fn AddressMap.learn(edit self, run: [u32], first_page: u32) {
   require not run.is_empty()
   proved require ascends(run) and run[run.size - 1] < @capacity
   proved require first_page + run.size - 1 <= u32.max_value()
-  claim @max_error == old @max_error and @capacity == old @capacity
+  claim @max_miss == old @max_miss and @capacity == old @capacity
   claim @has_only_learned(old self) and @has_marked(run)
 
-  // The new segments are within the error and the run, for every address that they cover.
+  // The new segments are within `max_miss` and the run, for every address that they cover.
   claim every i, address in run {
-    is_laid_over((old self).predictions(address), @predictions(address), first_page + i, @max_error)
+    is_laid_over((old self).predictions(address), @predictions(address), first_page + i, @max_miss)
       and first_page <= @predictions(address)[0] < first_page + run.size
   }
 
@@ -121,7 +123,7 @@ pub fn AddressMap.learn(edit self, run: [u32], first_page: u32) {
   var offsets = [u8(0); group_size], done = 0
   while done < run.size {
     invariant every i in 0..done {
-      is_laid_over((old self).predictions(run[i]), @predictions(run[i]), first_page + i, @max_error)
+      is_laid_over((old self).predictions(run[i]), @predictions(run[i]), first_page + i, @max_miss)
         and span.first <= @predictions(run[i])[0] <= span.last
     }
 
@@ -161,10 +163,10 @@ fn AddressMap.learn_in_group(edit self, run: [u32], offsets: [u8], first_page: u
   proved require ascends(run) and run[run.size - 1] < @capacity
   proved require every i in 0..run.size { run[i] == run[0] / group_size * group_size + offsets[i] }
   proved require span.first <= first_page and first_page + run.size - 1 <= span.last
-  claim @max_error == old @max_error and @capacity == old @capacity
+  claim @max_miss == old @max_miss and @capacity == old @capacity
   claim @has_only_learned(old self) and @has_marked(run)
   claim every i, address in run {
-    is_laid_over((old self).predictions(address), @predictions(address), first_page + i, @max_error)
+    is_laid_over((old self).predictions(address), @predictions(address), first_page + i, @max_miss)
       and span.first <= @predictions(address)[0] <= span.last
   }
 
@@ -176,7 +178,7 @@ fn AddressMap.learn_in_group(edit self, run: [u32], offsets: [u8], first_page: u
   @to_compact.add(index)
   proof total_size_fits(@groups)
   change_group(edit @groups, edit @bytes, index, (edit target) => {
-    add_lines(edit target, offsets, first_page, span, @max_error)
+    add_lines(edit target, offsets, first_page, span, @max_miss)
     if @compact_after is some(limit) { target.flatten_if_due(offsets.size, limit) }
   })
 }
@@ -194,7 +196,7 @@ inline fn change_group(
 }
 
 // Adds as many lines as it takes to serve all of the offsets.
-fn add_lines(edit target: Group, offsets: [u8], first_page: u32, span: Span, max_error: u8) {
+fn add_lines(edit target: Group, offsets: [u8], first_page: u32, span: Span, max_miss: u8) {
   proved require offsets.size <= group_size and ascends(offsets)
   proved require span.first <= first_page and first_page + offsets.size - 1 <= span.last
   claim every i, offset in offsets {
@@ -202,7 +204,7 @@ fn add_lines(edit target: Group, offsets: [u8], first_page: u32, span: Span, max
       (old target).predictions(offset),
       target.predictions(offset),
       first_page + i,
-      max_error,
+      max_miss,
     ) and span.first <= target.predictions(offset)[0] <= span.last
   }
 
@@ -214,7 +216,7 @@ fn add_lines(edit target: Group, offsets: [u8], first_page: u32, span: Span, max
   while done < offsets.size {
     decreases offsets.size - done
 
-    found = line.fit(offsets[done..], u32(first_page + done), span, max_error)
+    found = line.fit(offsets[done..], u32(first_page + done), span, max_miss)
     target.add(found.line, offsets[done..done + found.count])
     done += found.count
   }
@@ -223,7 +225,7 @@ fn add_lines(edit target: Group, offsets: [u8], first_page: u32, span: Span, max
 // Compacts one of the groups that need it, so that each of its addresses is covered by just one
 // segment, and returns its index. It returns none once the whole map is compacted.
 pub fn AddressMap.compact_next(edit self) -> Size? {
-  claim @max_error == old @max_error and @capacity == old @capacity
+  claim @max_miss == old @max_miss and @capacity == old @capacity
   claim every address: u32 {
     top(@predictions(address)) == top((old self).predictions(address))
   }

@@ -72,24 +72,24 @@ pub fn random_run(edit rng: random.Rng) -> List<u32> {
   run
 }
 
-fn expect_near(guess: Int, address: u32, runs: [List<u32>], max_error: u8) {
+fn expect_near(guess: Int, address: u32, runs: [List<u32>], max_miss: u8) {
   run = runs[guess / run_spacing]
   position = run.find(address) else panic("the segment covers an address that its run lacks")
   expect guess % run_spacing < run.size
-  expect (guess % run_spacing - position).abs() <= max_error
+  expect (guess % run_spacing - position).abs() <= max_miss
 }
 
 fn added_up_size(map: AddressMap) -> Int { map.groups.sum(each_group => each_group.memory_size()) }
 
 // Checks every segment, hidden or not, and the guess for every address.
-fn expect_map_of(map: AddressMap, runs: [List<u32>], max_error: u8) {
+fn expect_map_of(map: AddressMap, runs: [List<u32>], max_miss: u8) {
   expect map.bytes == added_up_size(map)
   for index, each_group in map.groups {
     each_group.each_segment((fitted, covered) => {
       var members = List<u8>()
       covered.append_to(edit members)
       for offset in members {
-        expect_near(fitted.page_at(offset), u32(index * 256 + offset), runs, max_error)
+        expect_near(fitted.page_at(offset), u32(index * 256 + offset), runs, max_miss)
       }
     })
   }
@@ -102,24 +102,24 @@ fn expect_map_of(map: AddressMap, runs: [List<u32>], max_error: u8) {
   for address in 0..test_capacity {
     guess = map.guess(u32(address))
     expect guess.map(page => Int(page) / run_spacing) == newest_run.get(u32(address))
-    if guess is some(page) { expect_near(page, u32(address), runs, max_error) }
+    if guess is some(page) { expect_near(page, u32(address), runs, max_miss) }
   }
 }
 
-test "every segment is within the error, and each address finds its newest run" (seed: Int) {
+test "every segment is within max_miss, and each address finds its newest run" (seed: Int) {
   var rng = random.new(seed), runs = List<List<u32>>()
-  max_error = u8((1 << rng.below(9)) - 1)
-  var map = AddressMap(test_capacity, max_error, compact_after: each(none, 1, 100))
+  max_miss = u8((1 << rng.below(9)) - 1)
+  var map = AddressMap(test_capacity, max_miss, compact_after: each(none, 1, 100))
   for number in 0..1 + rng.below(60) {
     runs.push(random_run(edit rng))
     map.learn(runs[number], u32(number * run_spacing))
   }
 
-  expect_map_of(map, runs, max_error)
+  expect_map_of(map, runs, max_miss)
 
   guesses = List.filled_by(test_capacity, address => map.guess(u32(address)))
   map.compact()
-  expect_map_of(map, runs, max_error)
+  expect_map_of(map, runs, max_miss)
   expect map.census().overlaps == 0
   for address, guess in guesses { expect map.guess(u32(address)) == guess }
 }
@@ -129,10 +129,10 @@ fn slow_guess(first_guess: Int, slope: Int, distance: Int) -> Int {
 }
 
 // How many addresses a line serves from `run[start]` on, where `run[i]` is on page i.
-fn slow_length(run: [u32], start: Int, first_guess: Int, slope: Int, max_error: u8) -> Int {
+fn slow_length(run: [u32], start: Int, first_guess: Int, slope: Int, max_miss: u8) -> Int {
   for page in start..run.size {
     guess = slow_guess(first_guess, slope, run[page] - run[start])
-    is_served = (guess - page).abs() <= max_error and 0 <= guess < run.size
+    is_served = (guess - page).abs() <= max_miss and 0 <= guess < run.size
     if not is_served or run[page] / 256 != run[start] / 256 { return page - start }
   }
 
@@ -140,11 +140,11 @@ fn slow_length(run: [u32], start: Int, first_guess: Int, slope: Int, max_error: 
 }
 
 // Tries every first guess and every slope, and returns the best line's guesses.
-fn slow_line(run: [u32], start: Int, max_error: u8) -> List<Int> {
+fn slow_line(run: [u32], start: Int, max_miss: u8) -> List<Int> {
   var lines = List<(Int, Int, Int)>()
-  for first_guess in start - max_error..=start + max_error {
+  for first_guess in start - max_miss..=start + max_miss {
     for slope in 1..=256 {
-      lines.push((slow_length(run, start, first_guess, slope, max_error), first_guess, slope))
+      lines.push((slow_length(run, start, first_guess, slope, max_miss), first_guess, slope))
     }
   }
 
@@ -176,14 +176,14 @@ fn bent_run(edit rng: random.Rng) -> List<u32> {
 test "each line is the longest of all, and then the one that starts nearest its page" (seed: Int) {
   var rng = random.new(seed)
   for _ in 0..4 {
-    (run, max_error) = (bent_run(edit rng), u8(rng.below(2 << rng.below(6))))
+    (run, max_miss) = (bent_run(edit rng), u8(rng.below(2 << rng.below(6))))
     var expected = List<Int>(), segments = 0
     while expected.size < run.size {
-      expected.append(slow_line(run, expected.size, max_error))
+      expected.append(slow_line(run, expected.size, max_miss))
       segments += 1
     }
 
-    var map = AddressMap(test_capacity, max_error)
+    var map = AddressMap(test_capacity, max_miss)
     map.learn(run, run_spacing)
     expect map.census().segments == segments
     for i, address in run { expect map.guess(address) == u32(run_spacing + expected[i]) }

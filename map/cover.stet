@@ -186,10 +186,10 @@ fn stride_of(set: Offsets, first: u8, last: u8) -> u8? {
 
   if first == last { return 1 }
 
-  span = last - first
+  width = last - first
   steps = u8(set.count() - 1)
-  if span % steps == 0 and set == every_nth(first, last, span / steps) {
-    span / steps
+  if width % steps == 0 and set == every_nth(first, last, width / steps) {
+    width / steps
   } else {
     none
   }

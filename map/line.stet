@@ -24,10 +24,10 @@ pub data Fit { line: Line, count: Size }
 // since only the run's own labels can correct a miss.
 pub data Span { first: u32, last: u32 }
 
-// Each guess is within the error and the span, where `offsets[i]` is on page `first_page + i`.
-pub spec fn Line.serves(self, offsets: [u8], first_page: u32, span: Span, max_error: u8) -> Bool {
+// Each guess is within `max_miss` and the span, where `offsets[i]` is on page `first_page + i`.
+pub spec fn Line.serves(self, offsets: [u8], first_page: u32, span: Span, max_miss: u8) -> Bool {
   every i, offset in offsets {
-    (@page_at(offset) - (first_page + i)).abs() <= max_error
+    (@page_at(offset) - (first_page + i)).abs() <= max_miss
       and span.first <= @page_at(offset) <= span.last
   }
 }
@@ -39,26 +39,26 @@ spec fn is_nearest(guess: Int, other: Int, page: Int) -> Bool {
 
 // Fits as many of the leading offsets as one line can serve. The offsets ascend, and `offsets[i]`
 // is on page `first_page + i`.
-pub fn fit(offsets: [u8], first_page: u32, span: Span, max_error: u8) -> Fit {
+pub fn fit(offsets: [u8], first_page: u32, span: Span, max_miss: u8) -> Fit {
   require 1 <= offsets.size <= 256
   require span.first <= first_page and first_page + offsets.size - 1 <= span.last
   proved require ascends(offsets)
   claim 1 <= result.count <= offsets.size and result.line.origin == offsets[0]
-  claim result.line.serves(offsets[..result.count], first_page, span, max_error)
+  claim result.line.serves(offsets[..result.count], first_page, span, max_miss)
 
   // No line serves more, and none that serves as many starts nearer to the true page.
   claim every base_page: u32 {
     every slope: Slope {
       other = Line { origin: offsets[0], slope, base_page }
-      if other.serves(offsets[..result.count], first_page, span, max_error) {
+      if other.serves(offsets[..result.count], first_page, span, max_miss) {
         is_nearest(result.line.base_page, base_page, first_page)
           and (result.count == offsets.size
-            or not other.serves(offsets[..result.count + 1], first_page, span, max_error))
+            or not other.serves(offsets[..result.count + 1], first_page, span, max_miss))
       }
     }
   }
 
-  task = Task { offsets, first_page, span, max_error }
+  task = Task { offsets, first_page, span, max_miss }
   best = task.best_trial()
 
   // Any slope in the range is safe. The one nearest the chord makes a regular stride exact.
@@ -68,7 +68,7 @@ pub fn fit(offsets: [u8], first_page: u32, span: Span, max_error: u8) -> Fit {
 }
 
 // What `fit` was given.
-type Task { offsets: [u8], first_page: u32, span: Span, max_error: u8 }
+type Task { offsets: [u8], first_page: u32, span: Span, max_miss: u8 }
   claim 1 <= @offsets.size <= 256 and ascends(@offsets)
   claim @span.first <= @first_page and @first_page + @offsets.size - 1 <= @span.last
 
@@ -91,7 +91,7 @@ fn Task.best_trial(self) -> Trial {
   claim @is_sound(result) and every base_page: u32 { @is_no_better(base_page, result) }
 
   var best = @trial(@first_page)
-  if best.count == @offsets.size or @max_error == 0 { return best }
+  if best.count == @offsets.size or @max_miss == 0 { return best }
 
   var candidates = @all_candidates(), tightest = best.tightest
   loop {
@@ -108,7 +108,7 @@ fn Task.best_trial(self) -> Trial {
   }
 }
 
-// Every base page that's within the error and the span, in order.
+// Every base page that's within `max_miss` and the span, in order.
 fn Task.all_candidates(self) -> List<Candidate> {
   claim every candidate in result { @is_bounded(candidate) }
   claim every base_page: u32 {
@@ -117,8 +117,8 @@ fn Task.all_candidates(self) -> List<Candidate> {
     }
   }
 
-  earliest = max(Int(@first_page) - @max_error, @span.first)
-  latest = min(Int(@first_page) + @max_error, @span.last)
+  earliest = max(Int(@first_page) - @max_miss, @span.first)
+  latest = min(Int(@first_page) + @max_miss, @span.last)
   candidates = List.filled_by(latest - earliest + 1, i => Candidate {
     base_page: u32(earliest + i),
     most: @offsets.size,
@@ -193,8 +193,8 @@ inline fn Task.narrowed(self, slopes: Slopes, base_page: u32, position: Size) ->
 
   page = Int(@first_page) + position
   distance = Int(@offsets[position]) - @offsets[0]
-  least_rise = (page - @max_error - base_page) * 256 - 128
-  most_rise = (min(page + @max_error, @span.last) - base_page) * 256 + 127
+  least_rise = (page - @max_miss - base_page) * 256 - 128
+  most_rise = (min(page + @max_miss, @span.last) - base_page) * 256 + 127
 
   var next = slopes
   if distance * slopes.low < least_rise {
@@ -212,6 +212,6 @@ inline fn Task.narrowed(self, slopes: Slopes, base_page: u32, position: Size) ->
 fn chord_slope(offsets: [u8]) -> Int {
   require 1 <= offsets.size <= 256
 
-  span = Int(offsets[offsets.size - 1]) - offsets[0]
-  if span == 0 { 256 } else { ((offsets.size - 1) * 256 + span / 2) / span }
+  width = Int(offsets[offsets.size - 1]) - offsets[0]
+  if width == 0 { 256 } else { ((offsets.size - 1) * 256 + width / 2) / width }
 }

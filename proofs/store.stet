@@ -89,7 +89,7 @@ proof fn home_lists_itself(
 // Writing a run
 
 spec fn Store.can_place(self, run: [u32], pages: Batch, start: Size) -> Bool {
-  1 <= run.size <= @blocks.room
+  1 <= run.size <= @blocks.free_pages
     and ascends(run)
     and run[run.size - 1] < @map.capacity
     and start + run.size <= pages.count()
@@ -101,7 +101,7 @@ spec fn has_new_guesses(
   after: [Int?],
   first_page: Int,
   run: [u32],
-  max_error: u8,
+  max_miss: u8,
 ) -> Bool {
   after.size == before.size
     and (every address in 0..after.size {
@@ -111,7 +111,7 @@ spec fn has_new_guesses(
     and every i, address in run {
       address < after.size
         and after[address] is some(guess)
-        and (guess - (first_page + i)).abs() <= max_error
+        and (guess - (first_page + i)).abs() <= max_miss
         and first_page <= guess < first_page + run.size
     }
 }
@@ -135,7 +135,7 @@ proof fn run_is_in_block(
   claim every number in first_page..first_page + size { number / pages_per_block == block }
 }
 
-// The run's labels reach as far as the error, so each new guess lists its address's new page.
+// The run's labels reach as far as `max_miss`, so each new guess lists its address's new page.
 proof fn new_run_is_found(
   before: [Page?],
   after: [Page?],
@@ -145,11 +145,11 @@ proof fn new_run_is_found(
   run: [u32],
   contents: [[u8]],
   pages_per_block: PageCount,
-  max_error: u8,
+  max_miss: u8,
 ) {
-  require flash.has_new_run(before, after, first_page, run, contents, max_error)
-  require has_new_guesses(old_guesses, guesses, first_page, run, max_error)
-  require flash.labels_agree(after, pages_per_block, max_error), leads_home(before, old_guesses)
+  require flash.has_new_run(before, after, first_page, run, contents, max_miss)
+  require has_new_guesses(old_guesses, guesses, first_page, run, max_miss)
+  require flash.labels_agree(after, pages_per_block, max_miss), leads_home(before, old_guesses)
   claim leads_home(after, guesses)
   claim every i, address in run { stored_in(after, guesses, address) == contents[i] }
   claim every address: u32 {
@@ -165,9 +165,9 @@ proof fn new_run_is_owned(
   run: [u32],
   block: Int,
   pages_per_block: PageCount,
-  max_error: u8,
+  max_miss: u8,
 ) {
-  require has_new_guesses(before, after, first_page, run, max_error)
+  require has_new_guesses(before, after, first_page, run, max_miss)
   require every number in first_page..first_page + run.size { number / pages_per_block == block }
   claim owners_of(after, pages_per_block)
     == reassigned(owners_of(before, pages_per_block), run, block)

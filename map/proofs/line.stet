@@ -14,7 +14,7 @@ spec fn Task.are_usable(self, slopes: Slopes) -> Bool {
 
 // A line from this base page serves the first offset.
 spec fn Task.can_start_at(self, base_page: u32) -> Bool {
-  (Int(base_page) - @first_page).abs() <= @max_error and @span.first <= base_page <= @span.last
+  (Int(base_page) - @first_page).abs() <= @max_miss and @span.first <= base_page <= @span.last
 }
 
 // The line serves the offset at this position, given that it serves the first.
@@ -22,9 +22,7 @@ spec fn Task.allows(self, base_page: u32, slope: Slope, position: Int) -> Bool {
   require 0 <= position < @offsets.size
 
   guess = base_page + ((@offsets[position] - @offsets[0]) * slope + 128) / 256
-  @first_page + position - @max_error
-    <= guess
-    <= min(@first_page + position + @max_error, @span.last)
+  @first_page + position - @max_miss <= guess <= min(@first_page + position + @max_miss, @span.last)
 }
 
 // How many of the leading offsets a line serves.
@@ -79,7 +77,7 @@ proof fn lengths_are_served(task: Task) {
           task.offsets[..count],
           task.first_page,
           task.span,
-          task.max_error,
+          task.max_miss,
         ) == (task.can_start_at(base_page) and task.length(base_page, slope) >= count)
       }
     }
