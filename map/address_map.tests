@@ -11,7 +11,7 @@ test "a newer segment hides only the addresses that it covers" {
   expect List.filled_by(8, i => map.guess(u32(8 + i))) == [none, 200, 100, 201, 102, 202, 104, none]
 }
 
-test "the newest wins between points and longer segments" {
+test "the newest wins between points and long segments" {
   var map = AddressMap(256, 0)
   for address in 1..=4 { map.learn([u32(address)], u32(address * 10)) }
   map.learn([1, 3], 100)

@@ -1,12 +1,14 @@
 // The segments of one group of 256 addresses, packed into a single list of bytes:
 //
-//     points' pages, oldest first | points' offsets, newest first | segments, newest first
+//     points' pages, oldest first | points' offsets, newest first | long segments, newest first
 //
-// A point is a segment with one address, and takes five bytes. Its two halves meet in the middle,
-// so adding one is a single insertion, and finding one is a byte search. Points lie above all other
-// segments, so a new segment removes the points that it covers.
+// A segment is either a point or a long segment.
 //
-// Any other segment is a line followed by its cover:
+// A point has one address, and is what README.md calls a lone page. It takes five bytes, whose two
+// halves meet in the middle, so adding one is a single insertion, and finding one is a byte search.
+// Points lie above all long segments, so a new segment removes the points that it covers.
+//
+// A long segment has two addresses or more. It's a line followed by its cover:
 //
 //     origin | slope - 1 | base page (4 bytes) | cover (3 to 35 bytes)
 
@@ -24,7 +26,7 @@ const line_size = 2 + page_number_size
 // `bytes` is never left with spare capacity, so that its size is the memory that it holds.
 pub type Group { bytes: List<u8>, point_count: u16, pages_since_flatten: u32 }
   claim @bytes.size >= @point_count * point_size
-  claim are_segments(segment_bytes(@bytes, @point_count))
+  claim are_long_segments(long_segment_bytes(@bytes, @point_count))
   claim has_no_repeats(offset_bytes(@bytes, @point_count))
 
 // The page that each segment which covers this offset predicts for it, from the top layer down.
@@ -34,14 +36,14 @@ pub spec fn Group.predictions(self, offset: u8) -> [Int] {
 
 spec fn Group.point_prediction(self, offset: u8) -> [Int] { point_in(@bytes, @point_count, offset) }
 
-// Those of the segments that aren't points.
+// Those of the long segments.
 pub spec fn Group.lower_predictions(self, offset: u8) -> [Int] {
-  predictions_in(segment_bytes(@bytes, @point_count), offset)
+  predictions_in(long_segment_bytes(@bytes, @point_count), offset)
 }
 
-// How many segments the group has, including its points.
+// How many segments the group has, of both kinds.
 pub spec fn Group.segments(self) -> Int {
-  @point_count + segments_in(segment_bytes(@bytes, @point_count))
+  @point_count + long_segments_in(long_segment_bytes(@bytes, @point_count))
 }
 
 // What's left of an offset's predictions when the hidden ones are dropped.
@@ -69,12 +71,12 @@ pub fn Group.memory_size(self) -> Int { group_header_size + @bytes.size }
 pub fn Group.segment_count(self) -> Int {
   claim result == @segments()
 
-  var count = Int(@point_count), rest = @bytes[@segments_start()..]
+  var count = Int(@point_count), rest = @bytes[@long_segments_start()..]
   while not rest.is_empty() {
-    invariant are_segments(rest) and count + segments_in(rest) == @segments()
+    invariant are_long_segments(rest) and count + long_segments_in(rest) == @segments()
     decreases rest.size
 
-    rest = rest[segment_size(rest)..]
+    rest = rest[long_segment_size(rest)..]
     count += 1
   }
 
@@ -87,14 +89,14 @@ pub fn Group.guess(self, offset: u8) -> u32? {
 
   if @find_point(offset) is some(point) { return @bytes.load_le32(@page_position(point)) }
 
-  var rest = @bytes[@segments_start()..]
+  var rest = @bytes[@long_segments_start()..]
   while not rest.is_empty() {
-    invariant are_segments(rest) and predictions_in(rest, offset) == @predictions(offset)
+    invariant are_long_segments(rest) and predictions_in(rest, offset) == @predictions(offset)
     decreases rest.size
 
-    proof first_segment(rest)
+    proof first_long_segment(rest)
     if cover.has(rest[line_size..], offset) { return u32(unpack_line(rest).page_at(offset)) }
-    rest = rest[segment_size(rest)..]
+    rest = rest[long_segment_size(rest)..]
   }
 
   none
@@ -120,13 +122,14 @@ pub fn Group.add(edit self, fitted: Line, members: [u8]) {
 
   covered = Offsets.of(members)
   var packed = List<u8>()
-  pack_segment(fitted, covered, edit packed)
+  pack_long_segment(fitted, covered, edit packed)
   @remove_points(covered)
   spec before = @bytes
-  insert(edit @bytes, @segments_start(), packed)
-  proof segments_join(packed, segment_bytes(before, @point_count))
-  prove segment_bytes(@bytes, @point_count) == packed + segment_bytes(before, @point_count)
-  proof points_ignore_segments(before, @bytes, @point_count)
+  insert(edit @bytes, @long_segments_start(), packed)
+  proof long_segments_join(packed, long_segment_bytes(before, @point_count))
+  prove long_segment_bytes(@bytes, @point_count)
+    == packed + long_segment_bytes(before, @point_count)
+  proof points_ignore_long_segments(before, @bytes, @point_count)
 }
 
 // Counts the pages that were just added, and flattens the group once they come to `limit`.
@@ -146,9 +149,9 @@ pub fn Group.flatten(edit self) {
   claim every offset: u8 { @predictions(offset) == top((old self).predictions(offset)) }
 
   var hidden = Offsets.of(@point_offsets()), kept = List<u8>(), new_points = List<(u8, u32)>()
-  var rest = @bytes[@segments_start()..]
+  var rest = @bytes[@long_segments_start()..]
   while not rest.is_empty() {
-    invariant are_segments(rest) and are_segments(kept)
+    invariant are_long_segments(rest) and are_long_segments(kept)
 
     // A hidden offset has just its top prediction, in one of three places. Any other's is to come.
     invariant every offset: u8 {
@@ -161,28 +164,28 @@ pub fn Group.flatten(edit self) {
 
     decreases rest.size
 
-    segment = rest[..segment_size(rest)]
+    segment = rest[..long_segment_size(rest)]
     rest = rest[segment.size..]
     keep_visible(segment, edit hidden, edit kept, edit new_points)
   }
 
-  @bytes.truncate(@segments_start())
+  @bytes.truncate(@long_segments_start())
   @put_points(new_points)
   @bytes.extend(kept)
   @bytes.shrink_to_fit()
   @pages_since_flatten = 0
 }
 
-// Adds what isn't hidden of a segment to `kept`, or to `points` if that's one offset. All of the
-// segment is hidden after that.
+// Adds what isn't hidden of a long segment to `kept`, or to `points` if that's one offset. All of
+// the segment is hidden after that.
 fn keep_visible(
   segment: [u8],
   edit hidden: Offsets,
   edit kept: List<u8>,
   edit points: List<(u8, u32)>,
 ) {
-  proved require is_segment(segment) and are_segments(kept)
-  claim are_segments(kept)
+  proved require is_long_segment(segment) and are_long_segments(kept)
+  claim are_long_segments(kept)
   claim every offset: u8 {
     hidden.has(offset) == ((old hidden).has(offset) or prediction_of(segment, offset).size > 0)
   }
@@ -195,7 +198,7 @@ fn keep_visible(
         and predictions_in(kept, offset) == predictions_in(old kept, offset))
   }
 
-  proof one_segment(segment)
+  proof one_long_segment(segment)
   covered = cover.unpack(segment[line_size..])
   visible = covered.without(hidden)
   hidden.add_all(covered)
@@ -207,11 +210,11 @@ fn keep_visible(
   }
 
   if visible == covered {
-    proof segments_join(kept, segment)
+    proof long_segments_join(kept, segment)
     kept.extend(segment)
   } else if visible.count() > 1 {
     prove visible.has(visible.members()[0])
-    pack_segment(fitted, visible, edit kept)
+    pack_long_segment(fitted, visible, edit kept)
   } else if visible.first() is some(offset) {
     prove every other: u8 { visible.has(other) == (other == offset) }
     points.push((offset, u32(fitted.page_at(offset))))
@@ -225,20 +228,20 @@ pub fn Group.each_segment(self, visit: fn(Line, Offsets)) {
     visit(Line { origin: offset, slope: 256, base_page }, Offsets.of([offset]))
   }
 
-  var rest = @bytes[@segments_start()..]
+  var rest = @bytes[@long_segments_start()..]
   while not rest.is_empty() {
     decreases rest.size
 
     visit(unpack_line(rest), cover.unpack(rest[line_size..]))
-    rest = rest[segment_size(rest)..]
+    rest = rest[long_segment_size(rest)..]
   }
 }
 
 fn Group.offsets_start(self) -> Size { Int(@point_count) * page_number_size }
 
-fn Group.segments_start(self) -> Size { @offsets_start() + @point_count }
+fn Group.long_segments_start(self) -> Size { @offsets_start() + @point_count }
 
-fn Group.point_offsets(self) -> [u8] { @bytes[@offsets_start()..@segments_start()] }
+fn Group.point_offsets(self) -> [u8] { @bytes[@offsets_start()..@long_segments_start()] }
 
 // A point is known by its position in `point_offsets`.
 fn Group.find_point(self, offset: u8) -> Int? { @point_offsets().find(offset) }
@@ -248,7 +251,7 @@ fn Group.page_position(self, point: Size) -> Size {
 }
 
 fn Group.put_point(edit self, offset: u8, page: u32) {
-  claim segment_bytes(@bytes, @point_count) == segment_bytes(old @bytes, old @point_count)
+  claim long_segment_bytes(@bytes, @point_count) == long_segment_bytes(old @bytes, old @point_count)
   claim every other: u8 {
     @point_prediction(other)
       == if other == offset { [Int(page)] } else { (old self).point_prediction(other) }
@@ -268,7 +271,7 @@ fn Group.put_point(edit self, offset: u8, page: u32) {
 }
 
 fn Group.put_points(edit self, points: [(u8, u32)]) {
-  claim segment_bytes(@bytes, @point_count) == segment_bytes(old @bytes, old @point_count)
+  claim long_segment_bytes(@bytes, @point_count) == long_segment_bytes(old @bytes, old @point_count)
   claim every offset: u8 {
     pages = (old self).point_prediction(offset) + pages_for(points, offset)
     if pages.size <= 1 { @point_prediction(offset) == pages }
@@ -278,7 +281,7 @@ fn Group.put_points(edit self, points: [(u8, u32)]) {
 }
 
 fn Group.remove_points(edit self, covered: Offsets) {
-  claim segment_bytes(@bytes, @point_count) == segment_bytes(old @bytes, old @point_count)
+  claim long_segment_bytes(@bytes, @point_count) == long_segment_bytes(old @bytes, old @point_count)
   claim every offset: u8 {
     @point_prediction(offset)
       == if covered.has(offset) { [] } else { (old self).point_prediction(offset) }
@@ -305,7 +308,7 @@ fn Group.remove_point(edit self, point: Size) {
   require point < @point_count
   spec offsets = offset_bytes(old @bytes, old @point_count)
   claim @point_count == old @point_count - 1
-  claim segment_bytes(@bytes, @point_count) == segment_bytes(old @bytes, old @point_count)
+  claim long_segment_bytes(@bytes, @point_count) == long_segment_bytes(old @bytes, old @point_count)
   claim offset_bytes(@bytes, @point_count) == offsets.without(point)
   claim every offset: u8 {
     offset == offsets[point] or @point_prediction(offset) == (old self).point_prediction(offset)
@@ -317,13 +320,13 @@ fn Group.remove_point(edit self, point: Size) {
   @point_count -= 1
 }
 
-fn pack_segment(fitted: Line, covered: Offsets, edit out: List<u8>) {
-  proved require are_segments(out) and covered.first() is not none
+fn pack_long_segment(fitted: Line, covered: Offsets, edit out: List<u8>) {
+  proved require are_long_segments(out) and covered.first() is not none
   proved require every offset: u8 {
     if covered.has(offset) { is_in_range(fitted, offset) }
   }
 
-  claim are_segments(out)
+  claim are_long_segments(out)
   claim every offset: u8 {
     predictions_in(out, offset)
       == predictions_in(old out, offset)
@@ -340,8 +343,8 @@ fn pack_segment(fitted: Line, covered: Offsets, edit out: List<u8>) {
   prove segment[line_size..] == out[old out.size + line_size..]
   prove number_at(segment, 2) == fitted.base_page
   prove every offset: u8 { line_at(segment, offset) == fitted.page_at(offset) }
-  proof one_segment(segment)
-  proof segments_join(old out, segment)
+  proof one_long_segment(segment)
+  proof long_segments_join(old out, segment)
 }
 
 fn unpack_line(packed: [u8]) -> Line {
@@ -351,7 +354,7 @@ fn unpack_line(packed: [u8]) -> Line {
   Line { origin: packed[0], slope: Int(packed[1]) + 1, base_page: packed.load_le32(2) }
 }
 
-fn segment_size(packed: [u8]) -> Size { line_size + cover.size(packed[line_size..]) }
+fn long_segment_size(packed: [u8]) -> Size { line_size + cover.size(packed[line_size..]) }
 
 fn insert(edit bytes: List<u8>, at: Size, more: [u8]) {
   require at <= bytes.size

@@ -8,7 +8,7 @@ spec fn number_at(bytes: [u8], at: Int) -> Int {
   bytes[at] + 256 * (bytes[at + 1] + 256 * (bytes[at + 2] + 256 * Int(bytes[at + 3])))
 }
 
-// Segments
+// Long segments
 
 spec fn line_at(segment: [u8], offset: u8) -> Int {
   require segment.size >= line_size
@@ -29,7 +29,7 @@ spec fn prediction_of(segment: [u8], offset: u8) -> [Int] {
   }
 }
 
-spec fn is_segment(segment: [u8]) -> Bool {
+spec fn is_long_segment(segment: [u8]) -> Bool {
   segment.size >= line_size and cover.is_cover(segment[line_size..]) and every offset: u8 {
     if cover.covers(segment[line_size..], offset) {
       0 <= line_at(segment, offset) <= u32.max_value()
@@ -45,17 +45,17 @@ spec fn first_size(bytes: [u8]) -> Int {
   min(line_size + cover.stated_size(bytes[line_size..]), bytes.size)
 }
 
-spec fn are_segments(bytes: [u8]) -> Bool {
+spec fn are_long_segments(bytes: [u8]) -> Bool {
   decreases bytes.size
 
   bytes.size == 0
-    or is_segment(bytes[..first_size(bytes)]) and are_segments(bytes[first_size(bytes)..])
+    or is_long_segment(bytes[..first_size(bytes)]) and are_long_segments(bytes[first_size(bytes)..])
 }
 
-spec fn segments_in(bytes: [u8]) -> Int {
+spec fn long_segments_in(bytes: [u8]) -> Int {
   decreases bytes.size
 
-  if bytes.size == 0 { 0 } else { 1 + segments_in(bytes[first_size(bytes)..]) }
+  if bytes.size == 0 { 0 } else { 1 + long_segments_in(bytes[first_size(bytes)..]) }
 }
 
 spec fn predictions_in(bytes: [u8], offset: u8) -> [Int] {
@@ -67,11 +67,11 @@ spec fn predictions_in(bytes: [u8], offset: u8) -> [Int] {
 }
 
 // What the code finds when it reads a segment without cutting off those that follow.
-proof fn first_segment(bytes: [u8]) {
-  require are_segments(bytes), bytes.size > 0
+proof fn first_long_segment(bytes: [u8]) {
+  require are_long_segments(bytes), bytes.size > 0
 
   spec size = first_size(bytes)
-  claim is_segment(bytes[..size]) and are_segments(bytes[size..])
+  claim is_long_segment(bytes[..size]) and are_long_segments(bytes[size..])
   claim bytes.size >= line_size + 3 and size == line_size + cover.stated_size(bytes[line_size..])
   claim cover.leading(bytes[line_size..]) == bytes[..size][line_size..]
   claim every offset: u8 { line_at(bytes, offset) == line_at(bytes[..size], offset) }
@@ -81,18 +81,18 @@ proof fn first_segment(bytes: [u8]) {
   }
 }
 
-proof fn one_segment(segment: [u8]) {
-  require is_segment(segment)
-  claim are_segments(segment) and cover.leading(segment[line_size..]) == segment[line_size..]
+proof fn one_long_segment(segment: [u8]) {
+  require is_long_segment(segment)
+  claim are_long_segments(segment) and cover.leading(segment[line_size..]) == segment[line_size..]
   claim every offset: u8 {
     predictions_in(segment, offset) == prediction_of(segment, offset)
   }
 }
 
-proof fn segments_join(upper: [u8], lower: [u8]) {
-  require are_segments(upper), are_segments(lower)
+proof fn long_segments_join(upper: [u8], lower: [u8]) {
+  require are_long_segments(upper), are_long_segments(lower)
   decreases upper.size
-  claim are_segments(upper + lower)
+  claim are_long_segments(upper + lower)
   claim every offset: u8 {
     predictions_in(upper + lower, offset)
       == predictions_in(upper, offset) + predictions_in(lower, offset)
@@ -100,7 +100,7 @@ proof fn segments_join(upper: [u8], lower: [u8]) {
 
   if upper.size > 0 {
     size = first_size(upper)
-    segments_join(upper[size..], lower)
+    long_segments_join(upper[size..], lower)
   }
 }
 
@@ -112,7 +112,7 @@ spec fn offset_bytes(bytes: [u8], count: Int) -> [u8] {
   bytes[count * page_number_size..count * point_size]
 }
 
-spec fn segment_bytes(bytes: [u8], count: Int) -> [u8] {
+spec fn long_segment_bytes(bytes: [u8], count: Int) -> [u8] {
   require 0 <= count * point_size <= bytes.size
 
   bytes[count * point_size..]
@@ -137,7 +137,7 @@ spec fn pages_for(points: [(u8, u32)], offset: u8) -> [Int] {
   pages_for(points[..points.size - 1], offset) + if last.0 == offset { [Int(last.1)] } else { [] }
 }
 
-proof fn points_ignore_segments(before: [u8], after: [u8], count: Int) {
+proof fn points_ignore_long_segments(before: [u8], after: [u8], count: Int) {
   require 0 <= count * point_size <= min(before.size, after.size)
   require before[..count * point_size] == after[..count * point_size]
   claim offset_bytes(after, count) == offset_bytes(before, count)
@@ -154,7 +154,7 @@ proof fn point_is_replaced(before: [u8], after: [u8], count: Int, point: Int) {
   require every i in 0..before.size { at <= i < at + page_number_size or after[i] == before[i] }
 
   claim offset_bytes(after, count) == offset_bytes(before, count)
-  claim segment_bytes(after, count) == segment_bytes(before, count)
+  claim long_segment_bytes(after, count) == long_segment_bytes(before, count)
   claim every offset: u8 {
     point_in(after, count, offset)
       == if offset == offset_bytes(before, count)[point] {
@@ -173,7 +173,7 @@ proof fn point_is_added(before: [u8], after: [u8], count: Int, point: [u8]) {
   require has_no_repeats(offset_bytes(before, count)), not offset_bytes(before, count).has(point[4])
 
   claim count < 256 and has_no_repeats(offset_bytes(after, count + 1))
-  claim segment_bytes(after, count + 1) == segment_bytes(before, count)
+  claim long_segment_bytes(after, count + 1) == long_segment_bytes(before, count)
   claim every offset: u8 {
     point_in(after, count + 1, offset)
       == if offset == point[4] { [number_at(point, 0)] } else { point_in(before, count, offset) }
