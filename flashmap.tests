@@ -1,9 +1,8 @@
 import bytes
 import random
-
-fn Drive.write_and_flush(edit self, addresses: [Int]) {
-  for address in addresses { @write(address, "x") }
-  @flush()
+import ./tests/helpers {
+  addresses_below, expect_pages, expect_shrunk_to_203, own_page, patched_drive, patched_page,
+  write_amp, write_and_flush, write_own_pages,
 }
 
 test "a read sees the newest write, in the buffer or on flash" {
@@ -31,7 +30,7 @@ test "a read into the caller's page leaves it alone if the address was never wri
 
 test "a copy of a drive is shrunk and written without changing the first" {
   var first = Drive(Options { capacity: 256, page_size: 1 })
-  for address in [0, 2, 4] { first.write_and_flush([address]) }
+  for address in [0, 2, 4] { write_and_flush(edit first, [address]) }
   var second = copy first
   expect second.shrink(41)
   second.write(0, "y")
@@ -142,13 +141,13 @@ test "the plain table takes four bytes for each address, even in part of a group
 test "a report counts the overlaps and the moved pages" {
   options = Options { capacity: 7, page_size: 1, pages_per_block: 8, spare_percent: 0 }
   var drive = Drive(options)
-  drive.write_and_flush([0, 1, 2, 3])
-  drive.write_and_flush([1, 2])
-  drive.write_and_flush([2, 4])
+  write_and_flush(edit drive, [0, 1, 2, 3])
+  write_and_flush(edit drive, [1, 2])
+  write_and_flush(edit drive, [2, 4])
   expect drive.report() is Report { overlaps: 3, moved_pages: 0, flash_writes: 8, erases: 0, .. }
 
   // The only block outside the reserve is full, so its five live pages have to move.
-  drive.write_and_flush([6])
+  write_and_flush(edit drive, [6])
   expect drive.report() is Report { overlaps: 8, moved_pages: 5, flash_writes: 14, erases: 1, .. }
 }
 
@@ -163,7 +162,7 @@ test "a drive compacts a group after the number of pages in its options" {
 
   var drive = Drive(Options { capacity: 100, page_size: 1, compact_after })
   for overlaps in expected {
-    drive.write_and_flush([0, 1])
+    write_and_flush(edit drive, [0, 1])
     expect drive.report().overlaps == overlaps
   }
 }
@@ -178,16 +177,16 @@ test "a drive flushes when its buffer holds the number of addresses in its optio
 
 test "a lone page is replaced without waiting for a compaction" {
   var drive = Drive(Options { capacity: 256, page_size: 1, compact_after: none })
-  for _ in 0..3 { drive.write_and_flush([5]) }
+  for _ in 0..3 { write_and_flush(edit drive, [5]) }
   expect drive.report() is Report { segments: 1, map_bytes: 37, overlaps: 0, .. }
-  drive.write_and_flush([5, 6])
+  write_and_flush(edit drive, [5, 6])
   expect drive.report() is Report { segments: 1, map_bytes: 41, overlaps: 0, .. }
 }
 
 test "a compaction leaves the buffer and the flash alone" {
   var drive = Drive(Options { capacity: 100, page_size: 1 })
-  drive.write_and_flush([0, 1])
-  drive.write_and_flush([0, 1])
+  write_and_flush(edit drive, [0, 1])
+  write_and_flush(edit drive, [0, 1])
   drive.write(5, "y")
   before = drive.report()
   drive.compact()
@@ -200,7 +199,7 @@ test "a compaction leaves the buffer and the flash alone" {
 // that address i goes on page i.
 fn Drive.worst_miss_on_a_bend(edit self) -> Int {
   addresses = List.filled_by(128, i => if i < 32 { i * 5 } else { 128 + i })
-  @write_and_flush(addresses)
+  write_and_flush(edit self, addresses)
 
   var worst_miss = 0
   for page, address in addresses {
@@ -221,10 +220,15 @@ test "a drive's guesses use all of the error in its options, and no more" {
 // Writes the addresses in order and flushes, and then reads every address once.
 fn report_after_reading(options: Options, written: [Int]) -> Report {
   var drive = Drive(options)
-  for address in written { drive.write(address, [u8(address % 251)]) }
+  write_own_pages(edit drive, written)
   drive.flush()
   is_written = Set.of(written)
-  drive.expect_pages(address => if is_written.has(address) { u8(address % 251) } else { none })
+  expect_pages(edit drive, address => if is_written.has(address) {
+    own_page(address)
+  } else {
+    none
+  })
+
   drive.report()
 }
 
@@ -237,7 +241,7 @@ test "one line serves a whole group if any first guess within the error lets it"
 
   report = report_after_reading(
     Options { capacity: 65_536, page_size: 1, max_error, label_room },
-    List.filled_by(65_536, address => address).filter(address => address % 16 < 8),
+    addresses_below(65_536).filter(address => address % 16 < 8),
   )
 
   expect report.segments == segments and report.map_bytes == map_bytes
@@ -340,7 +344,7 @@ test "a comparison counts what its last flush moves and erases" {
   options = Options { capacity: 7, page_size: 1, pages_per_block: 8, spare_percent: 0 }
   reports = compare_errors(options, [4], (edit drive) => {
     // These fill the only block outside the reserve, so its four live pages have to move.
-    for _ in 0..2 { drive.write_and_flush([0, 1, 2, 3]) }
+    for _ in 0..2 { write_and_flush(edit drive, [0, 1, 2, 3]) }
     drive.write(6, "x")
   })
 
@@ -431,7 +435,7 @@ test "a table's row says how many addresses are still buffered" {
   expect unflushed.buffered_addresses == 2000 and drive.report().buffered_addresses == 0
   for page in [u8(1), 2] { drive.write(5, [page]) }
   expect drive.report().buffered_addresses == 1
-  drive.expect_pages(address => if address == 5 { 2 } else { u8((18_000 + address) % 251) })
+  expect_pages(edit drive, address => if address == 5 { 2 } else { u8((18_000 + address) % 251) })
 }
 
 test "warnings of different widths each follow their row by two spaces" {
@@ -440,35 +444,6 @@ test "warnings of different widths each follow their row by two spaces" {
   rows = format_reports(reports).lines()
   expect rows[0].ends_with("over budget") and rows[1].ends_with("0  (1 still buffered)")
   expect rows[2].ends_with("0  (1,000,000 still buffered)")
-}
-
-const patches = [10, 266, 276, 286, 522, 532, 778, 788]
-
-fn patched_page(address: Int) -> u8 {
-  if patches.has(address) { 255 } else { u8(address % 251) }
-}
-
-// A full drive whose four groups then get one, three, two and two lone pages.
-fn patched_drive(map_budget: ByteCount? = none, label_room: Int? = none) -> Drive {
-  var drive =
-    Drive(Options { capacity: 1000, page_size: 1, spare_percent: 200, map_budget, label_room })
-  for address in 0..1000 { drive.write(address, [u8(address % 251)]) }
-  drive.flush()
-  for address in patches {
-    drive.write(address, [patched_page(address)])
-    drive.flush()
-  }
-
-  drive
-}
-
-fn Drive.expect_pages(edit self, expected: fn(Int) -> u8?) {
-  for address in 0..@options.capacity { expect @read(address)?.first() == expected(address) }
-}
-
-fn expect_shrunk_to_203(report: Report) {
-  expect report is Report { map_bytes: 203, segments: 9, overlaps: 0, reads: 0, extra_reads: 0, .. }
-  expect report is Report { rewritten_pages: 512, moved_pages: 0, flash_writes: 1520, .. }
 }
 
 test "a shrink rewrites the largest groups first, and only as many as it needs" {
@@ -486,13 +461,13 @@ test "a shrink rewrites the largest groups first, and only as many as it needs" 
   expect not drive.shrink(0)
   expect drive.report() is Report { map_bytes: 198, segments: 8, rewritten_pages: 744, .. }
   expect drive.report() is Report { peak_map_bytes: 204, flushes_over_budget: 0, .. }
-  drive.expect_pages(address => patched_page(address))
+  expect_pages(edit drive, address => patched_page(address))
 }
 
 test "a shrink rewrites nothing if its compaction is enough" {
   var drive = Drive(Options { capacity: 256, page_size: 1 })
-  for _ in 0..3 { drive.write_and_flush([0, 1, 2, 3]) }
-  for address in [10, 20] { drive.write_and_flush([address]) }
+  for _ in 0..3 { write_and_flush(edit drive, [0, 1, 2, 3]) }
+  for address in [10, 20] { write_and_flush(edit drive, [address]) }
   expect drive.report() is Report { map_bytes: 69, segments: 5, overlaps: 8, .. }
 
   expect drive.shrink(51)
@@ -511,13 +486,13 @@ test "a shrink leaves a buffered write in the buffer, as the newest" {
 
   drive.flush()
   expect drive.report() is Report { map_bytes: 208, peak_map_bytes: 208, flash_writes: 1521, .. }
-  drive.expect_pages(address => if address == 266 { 254 } else { patched_page(address) })
+  expect_pages(edit drive, address => if address == 266 { 254 } else { patched_page(address) })
 }
 
 test "a rewrite doesn't fill in a group's unwritten addresses" {
   var drive = Drive(Options { capacity: 256, page_size: 1, spare_percent: 200 })
   expect drive.report().peak_map_bytes == 32 and drive.report().write_amplification() is none
-  for address in [0, 2, 4] { drive.write_and_flush([address]) }
+  for address in [0, 2, 4] { write_and_flush(edit drive, [address]) }
   expect drive.report().map_bytes == 47
 
   expect drive.shrink(41)
@@ -525,28 +500,28 @@ test "a rewrite doesn't fill in a group's unwritten addresses" {
   expect report
     is Report { map_bytes: 41, segments: 1, mapped_addresses: 3, rewritten_pages: 3, .. }
   expect report.peak_map_bytes == 47 and report.write_amplification() == 2.0
-  drive.expect_pages(address => if address is 0 | 2 | 4 { 'x' } else { none })
+  expect_pages(edit drive, address => if address is 0 | 2 | 4 { 'x' } else { none })
 }
 
 test "a shrink that leaves the map larger raises the peak" {
   var drive = Drive(Options { capacity: 256, page_size: 1, spare_percent: each(20, 200) })
-  drive.write_and_flush(List.filled_by(256, address => address))
-  drive.write_and_flush([10])
+  write_and_flush(edit drive, addresses_below(256))
+  write_and_flush(edit drive, [10])
   expect drive.report().peak_map_bytes == 46
 
   // Cutting a hole takes two bytes, and two segments in 48 bytes aren't worth rewriting.
   expect not drive.shrink(45)
   expect drive.report() is Report { map_bytes: 48, peak_map_bytes: 48, rewritten_pages: 0, .. }
-  drive.expect_pages(_ => 'x')
+  expect_pages(edit drive, _ => 'x')
 }
 
 test "a rewrite can enlarge a group whose pages fit fewer lines apart than together" {
   var drive = Drive(Options { capacity: 256, page_size: 1, max_error: 0 })
   for stride in [5, 7] {
-    drive.write_and_flush(List.filled_by(255 / stride + 1, i => i * stride))
+    write_and_flush(edit drive, List.filled_by(255 / stride + 1, i => i * stride))
   }
 
-  drive.write_and_flush([1])
+  write_and_flush(edit drive, [1])
   expect drive.report().map_bytes == 55
 
   expect not drive.shrink(54)
@@ -555,8 +530,11 @@ test "a rewrite can enlarge a group whose pages fit fewer lines apart than toget
 
 test "a rewrite can enlarge a group that it splits between blocks" {
   var drive = Drive(Options { capacity: 256, page_size: 1, pages_per_block: 4 })
-  for first in [0, 4, 8] { drive.write_and_flush(List.filled_by(4, i => first + i)) }
-  drive.write_and_flush([255])
+  for first in [0, 4, 8] {
+    write_and_flush(edit drive, List.filled_by(4, i => first + i))
+  }
+
+  write_and_flush(edit drive, [255])
   expect drive.report().map_bytes == 64
 
   expect not drive.shrink(63)
@@ -566,7 +544,7 @@ test "a rewrite can enlarge a group that it splits between blocks" {
 // A full drive on which every eighth address is then written again.
 fn striped_drive(map_budget: ByteCount? = none) -> Drive {
   var drive = Drive(Options { capacity: 65_536, page_size: 1, map_budget })
-  for address in 0..65_536 { drive.write(address, [u8(address % 251)]) }
+  write_own_pages(edit drive, addresses_below(65_536))
   for address in 0..65_536 by 8 { drive.write(address, [255]) }
   drive.flush()
   drive
@@ -576,7 +554,7 @@ fn Drive.expect_stripes_mended(edit self) {
   report = @report()
   expect report is Report { map_bytes: 11_972, segments: 292, rewritten_pages: 56_320, .. }
   expect report is Report { moved_pages: 0, flash_writes: 130_048, flushes_over_budget: 0, .. }
-  @expect_pages(address => if address % 8 == 0 { 255 } else { u8(address % 251) })
+  expect_pages(edit self, address => if address % 8 == 0 { 255 } else { own_page(address) })
 }
 
 test "a shrink rewrites the groups of two segments that its compaction enlarged" {
@@ -596,27 +574,27 @@ test "a budget rewrites the groups of two segments that its compaction enlarged"
 test "a group of two segments is worth rewriting at 51 bytes, and not at 50" {
   (third, bytes_before, expected) = each((3, 51, (44, 1, 5)), (2, 50, (50, 2, 0)))
   var drive = Drive(Options { capacity: 256, page_size: 1, spare_percent: 200 })
-  drive.write_and_flush([0, 1, third])
-  drive.write_and_flush([100, 101])
+  write_and_flush(edit drive, [0, 1, third])
+  write_and_flush(edit drive, [100, 101])
   expect drive.report().map_bytes == bytes_before and drive.report().segments == 2
 
   expect not drive.shrink(0)
   after = drive.report()
   expect (after.map_bytes, after.segments, after.rewritten_pages) == expected
-  drive.expect_pages(address => if [0, 1, third, 100, 101].has(address) { 'x' } else { none })
+  expect_pages(edit drive, address => if [0, 1, third, 100, 101].has(address) { 'x' } else { none })
 }
 
 test "a group of one segment isn't worth rewriting, however large it is" {
   var drive = Drive(Options { capacity: 256, page_size: 1, map_budget: 0 })
-  drive.write_and_flush(List.filled_by(256, address => address).filter(address => address % 3 != 0))
+  write_and_flush(edit drive, addresses_below(256).filter(address => address % 3 != 0))
   expect drive.report() is Report { segments: 1, map_bytes: 73, flash_writes: 170, .. }
   expect drive.report() is Report { rewritten_pages: 0, flushes_over_budget: 1, .. }
 }
 
 test "a rewrite's second reads aren't a report's extra reads" {
   var drive = Drive(Options { capacity: 256, page_size: 1 })
-  drive.write_and_flush([0, 1, 2, 8, 9, 10])
-  for address in [20, 30] { drive.write_and_flush([address]) }
+  write_and_flush(edit drive, [0, 1, 2, 8, 9, 10])
+  for address in [20, 30] { write_and_flush(edit drive, [address]) }
 
   expect not drive.shrink(0)
   expect 8 < drive.flash_reads() <= 16
@@ -627,7 +605,7 @@ test "a flush that takes the map over budget shrinks it" {
   var drive = patched_drive(map_budget: 203)
   expect_shrunk_to_203(drive.report())
   expect format_reports([drive.report()]).words().list().last_items(3) == ["204", "1.51", "0"]
-  drive.expect_pages(address => patched_page(address))
+  expect_pages(edit drive, address => patched_page(address))
 }
 
 test "neither a compaction nor an empty flush shrinks a map that's over budget" {
@@ -637,12 +615,10 @@ test "neither a compaction nor an empty flush shrinks a map that's over budget" 
   drive.flush()
   expect drive.report() is Report { map_bytes: 220, peak_map_bytes: 220, .. }
   expect drive.report() is Report { rewritten_pages: 0, flushes_over_budget: 0, .. }
-  drive.expect_pages(address => patched_page(address))
+  expect_pages(edit drive, address => patched_page(address))
 }
 
 expect patched_drive(map_budget: Int.max_value()).report() == patched_drive().report()
-
-fn write_amp(report: Report) -> Text? { report.write_amplification()?.to_fixed(2) }
 
 test "a group isn't rewritten again until a write to it is flushed" {
   options = Options {
@@ -664,11 +640,11 @@ test "a group isn't rewritten again until a write to it is flushed" {
   expect not drive.shrink(40)
   expect drive.report() == first
 
-  drive.write_and_flush([0])
+  write_and_flush(edit drive, [0])
   second = drive.report()
   expect second is Report { map_bytes: 64, segments: 4, rewritten_pages: 24, flash_writes: 37, .. }
   expect second.flushes_over_budget == 2 and write_amp(second) == "2.85"
-  drive.expect_pages(address => if address == 0 { 'x' } else { u8(address) })
+  expect_pages(edit drive, address => if address == 0 { 'x' } else { u8(address) })
 }
 
 test "moving a group's pages doesn't make it worth rewriting again" {
@@ -681,17 +657,18 @@ test "moving a group's pages doesn't make it worth rewriting again" {
   }
 
   var drive = Drive(options)
-  drive.write_and_flush(List.filled_by(257, address => address))
+  write_and_flush(edit drive, addresses_below(257))
   before = drive.report()
   expect before.rewritten_pages == 256
 
   // The second group has one page, so when a write moves more, the others are the first group's.
-  for _ in 0..50 { drive.write_and_flush([256]) }
+  for _ in 0..50 { write_and_flush(edit drive, [256]) }
   expect drive.report().moved_pages > before.moved_pages + 50
   expect drive.report().rewritten_pages == 256
 }
 
-test "a budget that can't be met refuses no write, even with no spare flash" {
+test "a budget that can't be met refuses no write, even with no spare flash or short labels" {
+  (label_room, label_bytes) = each<(Int?, Int)>((none, 34), (32, 30))
   options = Options {
     capacity: 7,
     page_size: 1,
@@ -699,6 +676,7 @@ test "a budget that can't be met refuses no write, even with no spare flash" {
     spare_percent: 0,
     buffer_pages: 1,
     map_budget: 0,
+    label_room,
   }
 
   var drive = Drive(options)
@@ -707,21 +685,22 @@ test "a budget that can't be met refuses no write, even with no spare flash" {
   report = drive.report()
   expect report is Report { mapped_addresses: 7, flushes_over_budget: 700, rewritten_pages: 21, .. }
   expect report is Report { moved_pages: 4927, flash_writes: 5648, erases: 705, .. }
-  drive.expect_pages(address => u8((693 + address) % 256))
+  expect report.label_bytes == label_bytes
+  expect_pages(edit drive, address => u8((693 + address) % 256))
 }
 
 // Compares errors 0 and 4 on a drive that's filled, and then overwritten twice at random.
 fn aged_reports(map_budget: ByteCount?) -> List<Report> {
   compare_errors(Options { capacity: 65_536, page_size: 1, map_budget }, [0, 4], (edit drive) => {
-    var newest = List.filled_by(65_536, address => u8(address % 251)), x = 1
-    for address, page in newest { drive.write(address, [page]) }
+    write_own_pages(edit drive, addresses_below(65_536))
+    var newest = List.filled_by(65_536, own_page), x = 1
     for n in 0..131_072 {
       x = 48_271 * x % 2_147_483_647
       newest[x % 65_536] = u8(n % 256)
       drive.write(x % 65_536, [u8(n % 256)])
     }
 
-    drive.expect_pages(address => newest[address])
+    expect_pages(edit drive, address => newest[address])
   })
 }
 
@@ -744,7 +723,7 @@ test "a budget holds an aged drive's map, at a cost in flash writes" {
 test "a comparison's last flush keeps to the budget" {
   options = Options { capacity: 256, page_size: 1, map_budget: 42 }
   reports = compare_errors(options, [4], (edit drive) => {
-    for address in [0, 2] { drive.write_and_flush([address]) }
+    for address in [0, 2] { write_and_flush(edit drive, [address]) }
     drive.write(4, "x")
   })
 
@@ -838,31 +817,11 @@ test "a comparison gives each of its drives the same room" {
   }
 }
 
-test "pages with short labels are moved without loss" {
-  options = Options {
-    capacity: 7,
-    page_size: 1,
-    pages_per_block: 8,
-    spare_percent: 0,
-    buffer_pages: 1,
-    map_budget: 0,
-    label_room: 32,
-  }
-
-  var drive = Drive(options)
-  for n in 0..700 { drive.write(n % 7, [u8(n % 256)]) }
-
-  report = drive.report()
-  expect report is Report { label_bytes: 30, rewritten_pages: 21, moved_pages: 4927, .. }
-  expect report is Report { flash_writes: 5648, erases: 705, .. }
-  drive.expect_pages(address => u8((693 + address) % 256))
-}
-
 test "pages with short labels are rewritten without loss" {
   var drive = patched_drive(map_budget: 203, label_room: 16)
   expect drive.report().label_bytes == 14
   expect_shrunk_to_203(drive.report())
-  drive.expect_pages(address => patched_page(address))
+  expect_pages(edit drive, address => patched_page(address))
 }
 
 type Address = Int where 0 <= it < 700
@@ -1017,7 +976,7 @@ test "however a full group is overwritten, a shrink can bring it within two plai
   var rng = random.new(seed)
   max_error = u8(pick(edit rng, [0, 1, 4, 255]))
   var drive = Drive(Options { capacity: 256, page_size: 1, pages_per_block: 4096, max_error })
-  drive.write_and_flush(List.filled_by(256, address => address))
+  write_and_flush(edit drive, addresses_below(256))
   for _ in 0..1 + rng.below(3) {
     (start, stride, is_regular) = (rng.below(256), 1 + rng.below(16), rng.chance(0.5))
     for address in start..256 by stride {
