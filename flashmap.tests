@@ -839,6 +839,23 @@ type Step =
 
 type Steps = List<Step> where it.size <= 24
 
+// One call of a drive. A shrink's target is a share of the map's size at the time.
+type Call = write(Int) | flush | compact | shrink(Percent)
+
+fn calls_for(step: Step, edit rng: random.Rng) -> List<Call> {
+  match step {
+    :write(address) => [:write(address)]
+    :write_strided(start, count, stride) =>
+      List.filled_by(count, i => Call.write(start + i * stride))
+    :write_uneven(start, count, spacing) => {
+      List.filled_by(count, _ => Call.write(start + rng.below(count * spacing)))
+    }
+    :flush => [:flush]
+    :compact => [:compact]
+    :shrink(percent) => [:shrink(percent)]
+  }
+}
+
 // A drive, and a plain table of what it should hold. Each write's page is a new serial number.
 type Checked {
   drive: Drive,
@@ -847,71 +864,93 @@ type Checked {
   buffered: Set<Int> = Set(),
   flushed_pages: Int = 0,
   peak_map_bytes: Int = 0,
-  // With this, the drive is shrunk by hand after each flush that writes something.
-  shrink_target: ByteCount? = none,
-  missed_targets: Int = 0,
 }
 
-fn Checked.note_size(edit self) {
-  @peak_map_bytes = max(@peak_map_bytes, Int(@drive.store.map.bytes))
-}
-
-fn Checked.note_flush(edit self) {
-  if @shrink_target is some(target) and not @buffered.is_empty() {
-    @note_size()
-    if not @drive.shrink(target) { @missed_targets += 1 }
+fn Checked.make_calls(edit self, calls: [Call]) {
+  for call in calls {
+    match call {
+      :write(address) => @write(address % @drive.options.capacity)
+      :flush => @flush()
+      :compact => @compact()
+      :shrink(percent) => @shrink(added_up_size(@drive) * percent / 100)
+    }
   }
-
-  @flushed_pages += @buffered.size
-  @buffered.clear()
 }
 
 fn Checked.write(edit self, address: Int) {
-  wrapped = address % @drive.options.capacity
   @serial += 1
-  @drive.write(wrapped, @serial.le_bytes())
-  @model[wrapped] = @serial
-  @buffered.add(wrapped)
+  @drive.write(address, @serial.le_bytes())
+  @model[address] = @serial
+  @buffered.add(address)
   if @buffered.size == @drive.options.buffer_pages { @note_flush() }
   @note_size()
 }
 
-fn Checked.apply(edit self, step: Step, edit rng: random.Rng) {
-  match step {
-    :write(address) => @write(address)
-    :write_strided(start, count, stride) => for i in 0..count { @write(start + i * stride) }
-    :write_uneven(start, count, spacing) => {
-      for _ in 0..count { @write(start + rng.below(count * spacing)) }
+fn Checked.flush(edit self) {
+  @drive.flush()
+  @note_flush()
+  @note_size()
+  expect @drive.report().mapped_addresses == @model.size
+}
+
+fn Checked.compact(edit self) {
+  @drive.compact()
+  @note_size()
+  expect @drive.report().overlaps == 0
+}
+
+fn Checked.shrink(edit self, target: ByteCount) {
+  before = @drive.report()
+  is_within = @drive.shrink(target)
+  @note_size()
+
+  after = @drive.report()
+  expect is_within == (after.map_bytes <= target)
+  expect if before.map_bytes <= target { after == before } else { after.overlaps == 0 }
+}
+
+fn Checked.note_flush(edit self) {
+  @flushed_pages += @buffered.size
+  @buffered.clear()
+}
+
+fn Checked.note_size(edit self) {
+  @peak_map_bytes = max(@peak_map_bytes, added_up_size(@drive))
+}
+
+// A drive with no budget, which is shrunk to `target` after each flush that writes something.
+type ShrunkByHand { checked: Checked, target: ByteCount, missed_targets: Int = 0 }
+
+fn ShrunkByHand.make_calls(edit self, calls: [Call]) {
+  for call in calls {
+    flushed_before = @checked.flushed_pages
+    @checked.make_calls([call])
+    if @checked.flushed_pages > flushed_before and not @checked.drive.shrink(@target) {
+      @missed_targets += 1
     }
-    :flush => {
-      @drive.flush()
-      @note_flush()
-      expect @drive.report().mapped_addresses == @model.size
-    }
-    :compact => {
-      @drive.compact()
-      expect @drive.report().overlaps == 0
-    }
-    :shrink(percent) => {
-      before = @drive.report()
-      target = before.map_bytes * percent / 100
-      is_within = @drive.shrink(target)
-      after = @drive.report()
-      expect is_within == (after.map_bytes <= target)
-      expect if percent == 100 { after == before } else { after.overlaps == 0 }
-    }
+
+    @checked.note_size()
   }
+}
+
+// What has to hold between any two calls
+
+fn Checked.expect_agreement(edit self) {
+  @expect_true_report()
+  @expect_every_read()
+}
+
+fn Checked.expect_true_report(self) {
+  report = @drive.report()
 
   // Every page that was programmed was either flushed, moved or rewritten.
-  report = @drive.report()
   expect report.moved_pages + report.rewritten_pages == report.flash_writes - @flushed_pages
 
   // The table owns up to every address whose newest write isn't on flash yet.
   warning = format_reports([report]).trim_end().cut_text("  (").1
   expect warning == if @buffered.is_empty() { none } else { "{@buffered.size} still buffered)" }
 
-  @note_size()
-  expect report.map_bytes == @drive.store.map.groups.sum(group => group.memory_size())
+  expect report.map_bytes == added_up_size(@drive)
 
   // With a budget, the map can peak inside a flush, where only a drive that's shrunk by hand shows
   // it.
@@ -945,8 +984,8 @@ test "a drive agrees with a plain table" (seed: Int, steps: Steps) {
   var rng = random.new(seed)
   var checked = Checked { drive: Drive(random_options(edit rng)) }
   for step in steps {
-    checked.apply(step, edit rng)
-    checked.expect_every_read()
+    checked.make_calls(calls_for(step, edit rng))
+    checked.expect_agreement()
   }
 }
 
@@ -958,14 +997,15 @@ test "a drive with a budget agrees with a plain table, and with one that's shrun
   options = random_options(edit rng)
   map_budget = pick(edit rng, [0, 50, 150, 300, 600, 1500])
   var budgeted = Checked { drive: Drive(Options { ..options, map_budget }) }
-  var by_hand = Checked { drive: Drive(options), shrink_target: map_budget }, same_rng = copy rng
+  var by_hand = ShrunkByHand { checked: Checked { drive: Drive(options) }, target: map_budget }
   for step in steps {
-    budgeted.apply(step, edit rng)
-    budgeted.expect_every_read()
-    by_hand.apply(step, edit same_rng)
-    by_hand.expect_every_read()
+    calls = calls_for(step, edit rng)
+    budgeted.make_calls(calls)
+    budgeted.expect_agreement()
+    by_hand.make_calls(calls)
+    by_hand.checked.expect_agreement()
     expect budgeted.drive.report()
-      == Report { ..by_hand.drive.report(), flushes_over_budget: by_hand.missed_targets }
+      == Report { ..by_hand.checked.drive.report(), flushes_over_budget: by_hand.missed_targets }
   }
 }
 
@@ -999,6 +1039,9 @@ fn slow_label(options: Options, room: Int) -> (u8, Int) {
   (u8(each_side), 4 * (2 * each_side + 1) + 2)
 }
 
+// The map's size, added up from its groups and not taken from its running total.
+fn added_up_size(drive: Drive) -> Int { drive.store.map.groups.sum(group => group.memory_size()) }
+
 // The bytes that the largest label beside a live page takes, as read from a copy of the flash.
 fn Drive.largest_label(self) -> Int {
   var chip = copy @store.flash, largest = 0
@@ -1029,16 +1072,17 @@ test "a drive's labels fit its room, and it acts like one whose error is their r
   (reach, label_bytes) = slow_label(options, room)
 
   // If the full label fits, these two differ only in that one has no limit.
-  var limited = Checked { drive: Drive(options) }, same_rng = copy rng
+  var limited = Checked { drive: Drive(options) }
   var unlimited = Checked {
     drive: Drive(Options { ..options, max_error: reach, label_room: none }),
   }
 
   for step in steps {
-    limited.apply(step, edit rng)
-    limited.expect_every_read()
-    unlimited.apply(step, edit same_rng)
-    unlimited.expect_every_read()
+    calls = calls_for(step, edit rng)
+    limited.make_calls(calls)
+    limited.expect_agreement()
+    unlimited.make_calls(calls)
+    unlimited.expect_agreement()
     expect limited.drive.largest_label() <= label_bytes <= room
     expect limited.drive.flash_reads() == unlimited.drive.flash_reads()
     expect limited.drive.report()
@@ -1051,7 +1095,11 @@ type MaxErrors = List<u8> where it.size <= 3
 // Takes the steps and then reads every address, which leaves the last writes in the buffer.
 fn run_workload(take drive: Drive, steps: Steps, seed: Int) -> Checked {
   var rng = random.new(seed), checked = Checked { drive }
-  for step in steps { checked.apply(step, edit rng) }
+  for step in steps {
+    checked.make_calls(calls_for(step, edit rng))
+    checked.expect_true_report()
+  }
+
   checked.expect_every_read()
   checked
 }
@@ -1090,8 +1138,8 @@ test "a full drive with no spare flash can be overwritten again and again" {
   var rng = random.new(1), checked = Checked { drive: Drive(options) }
   for address in 0..options.capacity { checked.write(address) }
   for _ in 0..30 {
-    checked.apply(:write_uneven(rng.below(320), 100, 2), edit rng)
-    checked.expect_every_read()
+    checked.make_calls(calls_for(:write_uneven(rng.below(320), 100, 2), edit rng))
+    checked.expect_agreement()
   }
 
   expect checked.drive.report().moved_pages > 0
