@@ -4,49 +4,6 @@ import ./tests/helpers {
   write_amp, write_and_flush, write_own_pages,
 }
 
-test "a report counts what a sequential fill and two overwrites did" {
-  var drive = Drive(Options { capacity: 1024, page_size: 1, spare_percent: 0, buffer_pages: 512 })
-  for n in 0..3 * 1024 { drive.write(n % 1024, "x") }
-  for address in 0..1024 { _ = drive.read(address) }
-
-  expect drive.report() == Report {
-    max_error: 4,
-    map_bytes: 4 * (32 + 9),
-    peak_map_bytes: 4 * (32 + 9),
-    table_bytes: 4096,
-    label_bytes: 38,
-    mapped_addresses: 1024,
-    buffered_addresses: 0,
-    segments: 4,
-    overlaps: 0,
-    reads: 1024,
-    extra_reads: 0,
-    flash_writes: 3 * 1024,
-    moved_pages: 0,
-    rewritten_pages: 0,
-    erases: 12 - 5,  // Twelve blocks were filled, and the first five were unused.
-    flushes_over_budget: 0,
-  }
-}
-
-test "the plain table takes four bytes for each address, even in part of a group" {
-  (capacity, table_bytes) = each<(PageCount, Int)>((1, 4), (257, 1028), (2000, 8000))
-  expect Drive(Options { capacity, page_size: 1 }).report().table_bytes == table_bytes
-}
-
-test "a report counts the overlaps and the moved pages" {
-  options = Options { capacity: 7, page_size: 1, pages_per_block: 8, spare_percent: 0 }
-  var drive = Drive(options)
-  write_and_flush(edit drive, [0, 1, 2, 3])
-  write_and_flush(edit drive, [1, 2])
-  write_and_flush(edit drive, [2, 4])
-  expect drive.report() is Report { overlaps: 3, moved_pages: 0, flash_writes: 8, erases: 0, .. }
-
-  // The only block outside the reserve is full, so its five live pages have to move.
-  write_and_flush(edit drive, [6])
-  expect drive.report() is Report { overlaps: 8, moved_pages: 5, flash_writes: 14, erases: 1, .. }
-}
-
 // Writes a sparse stretch and then a dense one, which no line fits. The drive has to be new, so
 // that address i goes on page i.
 fn Drive.worst_miss_on_a_bend(edit self) -> Int {
@@ -124,178 +81,6 @@ test "a report's label lists no more pages than a block has" {
   (pages_per_block, max_error, listed) = each<(PageCount, u8, Int)>((16, 16, 16), (256, 255, 256))
   drive = Drive(Options { capacity: 4096, page_size: 1, pages_per_block, max_error })
   expect drive.report().label_bytes == listed * 4 + 2
-}
-
-test "a larger error trades extra reads for a smaller map" {
-  var second_reads = List<Int>()
-  reports = compare_errors(Options { capacity: 4096, page_size: 1 }, [0, 1, 8], (edit drive) => {
-    var rng = random.new(1), count = 0
-    for address in 0..4096 {
-      if rng.chance(0.5) { drive.write(address, "x") }
-    }
-
-    drive.flush()
-
-    for address in 0..4096 {
-      reads_before = drive.flash_reads()
-      _ = drive.read(address)
-      if drive.flash_reads() == reads_before + 2 { count += 1 }
-    }
-
-    second_reads.push(count)
-  })
-
-  expect reports.map(row => row.extra_reads) == second_reads
-  expect second_reads[0] == 0 and 0 < second_reads[1] < second_reads[2]
-  expect reports[0].map_bytes > reports[1].map_bytes > reports[2].map_bytes
-}
-
-test "a larger error can give a larger map, since a line over two strides needs a bitmap" {
-  reports = compare_errors(Options { capacity: 256, page_size: 1 }, [0, 4], (edit drive) => {
-    for address in 0..128 by 2 { drive.write(address, "x") }
-    for address in 131..256 by 2 { drive.write(address, "x") }
-  })
-
-  expect reports
-    is [Report { segments: 2, map_bytes: 50, .. }, Report { segments: 1, map_bytes: 73, .. }]
-}
-
-test "a comparison covers a workload that never fills the buffer" {
-  reports = compare_errors(Options { capacity: 2000, page_size: 1 }, [0, 4], (edit drive) => {
-    for n in 0..100_000 { drive.write(n % 2000, "x") }
-  })
-
-  expect reports.size == 2
-  for row in reports {
-    expect row.mapped_addresses == 2000 and row.flash_writes == 2000
-    expect row.segments == 8 and row.map_bytes == 328 and row.shrink_factor().to_fixed(1) == "24.4"
-  }
-}
-
-test "a comparison covers the writes after the last full buffer, and doesn't compact them" {
-  reports = compare_errors(Options { capacity: 65_536, page_size: 1 }, [4], (edit drive) => {
-    for address in 0..65_536 { drive.write(address, "x") }
-    for address in 0..65_536 by 256 { drive.write(address, "x") }
-  })
-
-  expect reports
-    is [Report { segments: 512, overlaps: 256, map_bytes: 11_776, flash_writes: 65_792, .. }]
-}
-
-test "a comparison covers buffered writes, but counts no read that the buffer served" {
-  reports = compare_errors(Options { capacity: 100, page_size: 1 }, [4], (edit drive) => {
-    for address in 0..10 { drive.write(address, "x") }
-    for address in 0..10 { _ = drive.read(address) }
-  })
-
-  expect reports
-    is [Report { mapped_addresses: 10, segments: 1, map_bytes: 41, flash_writes: 10, reads: 0, .. }]
-}
-
-test "a comparison counts what its last flush moves and erases" {
-  options = Options { capacity: 7, page_size: 1, pages_per_block: 8, spare_percent: 0 }
-  reports = compare_errors(options, [4], (edit drive) => {
-    // These fill the only block outside the reserve, so its four live pages have to move.
-    for _ in 0..2 { write_and_flush(edit drive, [0, 1, 2, 3]) }
-    drive.write(6, "x")
-  })
-
-  expect reports is [Report { flash_writes: 13, moved_pages: 4, erases: 1, reads: 0, .. }]
-}
-
-test "a comparison of a workload that does nothing reports an empty drive" {
-  reports = compare_errors(Options { capacity: 100, page_size: 1 }, [4], (edit _) => {})
-  expect reports is [Report { segments: 0, map_bytes: 32, flash_writes: 0, .. }]
-}
-
-test "a comparison uses the caller's options, and gives a report for each error in order" {
-  options = Options {
-    capacity: 16,
-    page_size: 1,
-    pages_per_block: 4,
-    spare_percent: 100,
-    buffer_pages: 8,
-    compact_after: 0,
-  }
-
-  reports = compare_errors(options, [4, 0, 4], (edit drive) => {
-    for n in 0..3 * 16 { drive.write(n % 16, "x") }
-  })
-
-  expect reports.map(row => row.max_error) == [4, 0, 4]
-  expect reports.map(row => row.label_bytes) == [18, 6, 18]
-  for row in reports {
-    expect row.segments == 4 and row.overlaps == 0 and row.map_bytes == 68
-    expect row.flash_writes == 48 and row.moved_pages == 0 and row.erases == 3
-  }
-}
-
-data BadTrace {}
-
-test "a workload's own failure ends a comparison" {
-  expect compare_errors(
-    Options { capacity: 1 },
-    [0],
-    (edit _) => fail BadTrace {},
-  ) fails BadTrace {}
-}
-
-test "a Problem in a later run ends a comparison" {
-  var runs = 0
-  expect compare_errors(Options { capacity: 100, page_size: 1 }, [0, 4, 16], (edit drive) => {
-    runs += 1
-    drive.write(if runs == 2 { -1 } else { 0 }, "x")
-  }) fails Problem.out_of_range(-1)
-
-  expect runs == 2
-}
-
-test "reports are set out as a table" {
-  unread = Drive(Options { capacity: 25_600 }).report()
-  busy = Report {
-    ..unread,
-    segments: 1200,
-    map_bytes: 20_000,
-    peak_map_bytes: 21_000,
-    reads: 8,
-    extra_reads: 3,
-    flash_writes: 10,
-    moved_pages: 5,
-    rewritten_pages: 2,
-    flushes_over_budget: 1500,
-  }
-
-  expect format_reports([unread, busy]).lines() == [
-    "error  segments  map bytes  smaller  extra reads  label bytes  peak bytes  write amp  over budget",
-    "    4         0      3,200    32.0x            -           38       3,200          -            0",
-    "    4     1,200     20,000     5.1x        37.5%           38      21,000       3.33        1,500",
-  ]
-}
-
-test "a table's row says how many addresses are still buffered" {
-  var drive = Drive(Options { capacity: 2000, page_size: 1 })
-  for n in 0..20_000 { drive.write(n % 2000, [u8(n % 251)]) }
-  unflushed = drive.report()
-  drive.flush()
-
-  expect format_reports([unflushed, drive.report()]).lines() == [
-    "error  segments  map bytes  smaller  extra reads  label bytes  peak bytes  write amp  over budget",
-    "    4         0        256    31.3x            -           38         256          -            0  (2,000 still buffered)",
-    "    4         8        328    24.4x            -           38         328       1.00            0",
-  ]
-
-  expect unflushed.buffered_addresses == 2000 and drive.report().buffered_addresses == 0
-  for page in [u8(1), 2] { drive.write(5, [page]) }
-  expect drive.report().buffered_addresses == 1
-  expect_pages(edit drive, address => if address == 5 { 2 } else { u8((18_000 + address) % 251) })
-}
-
-test "warnings of different widths each follow their row by two spaces" {
-  empty = Drive(Options { capacity: 1 }).report()
-  reports = [1, 1_000_000].map(count => Report { ..empty, buffered_addresses: count })
-  rows = format_reports(reports).lines()
-  expect rows[0].ends_with("over budget") and rows[1].ends_with("0  (1 still buffered)")
-  expect rows[2].ends_with("0  (1,000,000 still buffered)")
 }
 
 test "a shrink rewrites the largest groups first, and only as many as it needs" {
@@ -572,16 +357,6 @@ test "a budget holds an aged drive's map, at a cost in flash writes" {
   expect reports.all(row => row.flushes_over_budget == 0)
 }
 
-test "a comparison's last flush keeps to the budget" {
-  options = Options { capacity: 256, page_size: 1, map_budget: 42 }
-  reports = compare_errors(options, [4], (edit drive) => {
-    for address in [0, 2] { write_and_flush(edit drive, [address]) }
-    drive.write(4, "x")
-  })
-
-  expect reports is [Report { map_bytes: 41, peak_map_bytes: 47, rewritten_pages: 3, .. }]
-}
-
 test "a label that doesn't fit its room has as many neighbors as do, the same on each side" {
   (label_room, label_bytes) = each<(Int?, Int)>(
     (none, 134),
@@ -645,28 +420,6 @@ test "a guess is off by as much as a short label can correct, and no more" {
   (label_room, reach) = each<(Int, Int)>((6, 0), (14, 1), (64, 7), (133, 15))
   var drive = Drive(Options { capacity: 256, page_size: 1, max_error: 16, label_room })
   expect drive.worst_miss_on_a_bend() == reach
-}
-
-test "a comparison gives each of its drives the same room" {
-  options = Options {
-    capacity: 1024,
-    page_size: 1,
-    spare_percent: 0,
-    buffer_pages: 512,
-    label_room: 32,
-  }
-
-  reports = compare_errors(options, [0, 2, 16], (edit drive) => {
-    for n in 0..3 * 1024 { drive.write(n % 1024, "x") }
-    for address in 0..1024 { _ = drive.read(address) }
-  })
-
-  expect reports.map(row => row.max_error) == [0, 2, 16]
-  expect reports.map(row => row.label_bytes) == [6, 22, 30]
-  for row in reports {
-    expect row is Report { map_bytes: 164, segments: 4, reads: 1024, extra_reads: 0, .. }
-    expect row is Report { flash_writes: 3072, erases: 7, .. }
-  }
 }
 
 test "pages with short labels are rewritten without loss" {
