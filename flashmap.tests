@@ -1,6 +1,54 @@
+// Drives of many shapes, run on generated workloads and compared with plain models. The tests of
+// single rules are in tests/, with a file for each topic.
+
 import random
 import ./tests/helpers { addresses_below, write_and_flush }
 
+// Looking inside a drive
+
+// The page that the map guesses for an address.
+pub fn guess_for(drive: Drive, address: Int) -> u32? { drive.store.map.guess(u32(address)) }
+
+// The map's size, added up from its groups and not taken from its running total.
+fn added_up_size(drive: Drive) -> Int { drive.store.map.groups.sum(group => group.memory_size()) }
+
+// The bytes that the largest label beside a live page takes, as read from a copy of the flash.
+fn Drive.largest_label(self) -> Int {
+  var chip = copy @store.flash, largest = 0
+  for address in 0..@options.capacity {
+    guess = @store.map.guess(u32(address)) else continue
+    home = chip.read_page(guess, (_, label) => label.find(u32(address))) else panic("it's listed")
+    size = chip.read_page(home, (_, label) => {
+      var first = home, last = home
+      while first > 0 and label.lists_page(first - 1) { first -= 1 }
+      while label.lists_page(last + 1) { last += 1 }
+      4 * Int(last - first + 1) + 2
+    })
+
+    largest = max(largest, size)
+  }
+
+  largest
+}
+
+// Generated options and workloads
+
+fn pick(edit rng: random.Rng, choices: [Int]) -> Int { choices[rng.below(choices.size)] }
+
+fn random_options(edit rng: random.Rng) -> Options {
+  Options {
+    capacity: pick(edit rng, [1, 40, 256, 257, 700, 700]),
+    max_error: u8(pick(edit rng, [0, 1, 2, 4, 16, 255])),
+    page_size: 4,
+    pages_per_block: pick(edit rng, [1, 7, 16, 64, 300]),
+    spare_percent: u16(pick(edit rng, [0, 10, 100])),
+    buffer_pages: pick(edit rng, [1, 10, 100, 1000]),
+    compact_after: if rng.chance(0.3) { none } else { u32(pick(edit rng, [0, 20, 128])) },
+    label_room: if rng.chance(0.5) { none } else { pick(edit rng, [6, 13, 14, 30, 64, 66, 134]) },
+  }
+}
+
+type MaxErrors = List<u8> where it.size <= 3
 type Address = Int where 0 <= it < 700
 type Count = Int where 1 <= it <= 300
 type Spacing = Int where 1 <= it <= 70
@@ -32,6 +80,8 @@ fn calls_for(step: Step, edit rng: random.Rng) -> List<Call> {
     :shrink(percent) => [:shrink(percent)]
   }
 }
+
+// Models
 
 // A drive, and a plain table of what it should hold. Each write's page is a new serial number.
 type Checked {
@@ -95,23 +145,7 @@ fn Checked.note_size(edit self) {
   @peak_map_bytes = max(@peak_map_bytes, added_up_size(@drive))
 }
 
-// A drive with no budget, which is shrunk to `target` after each flush that writes something.
-type ShrunkByHand { checked: Checked, target: ByteCount, missed_targets: Int = 0 }
-
-fn ShrunkByHand.make_calls(edit self, calls: [Call]) {
-  for call in calls {
-    flushed_before = @checked.flushed_pages
-    @checked.make_calls([call])
-    if @checked.flushed_pages > flushed_before and not @checked.drive.shrink(@target) {
-      @missed_targets += 1
-    }
-
-    @checked.note_size()
-  }
-}
-
-// What has to hold between any two calls
-
+// Checks what has to hold between any two calls.
 fn Checked.expect_agreement(edit self) {
   @expect_true_report()
   @expect_every_read()
@@ -142,20 +176,44 @@ fn Checked.expect_every_read(edit self) {
   }
 }
 
-fn pick(edit rng: random.Rng, choices: [Int]) -> Int { choices[rng.below(choices.size)] }
+// Takes the steps and then reads every address, which leaves the last writes in the buffer.
+fn run_workload(take drive: Drive, steps: Steps, seed: Int) -> Checked {
+  var rng = random.new(seed), checked = Checked { drive }
+  for step in steps {
+    checked.make_calls(calls_for(step, edit rng))
+    checked.expect_true_report()
+  }
 
-fn random_options(edit rng: random.Rng) -> Options {
-  Options {
-    capacity: pick(edit rng, [1, 40, 256, 257, 700, 700]),
-    max_error: u8(pick(edit rng, [0, 1, 2, 4, 16, 255])),
-    page_size: 4,
-    pages_per_block: pick(edit rng, [1, 7, 16, 64, 300]),
-    spare_percent: u16(pick(edit rng, [0, 10, 100])),
-    buffer_pages: pick(edit rng, [1, 10, 100, 1000]),
-    compact_after: if rng.chance(0.3) { none } else { u32(pick(edit rng, [0, 20, 128])) },
-    label_room: if rng.chance(0.5) { none } else { pick(edit rng, [6, 13, 14, 30, 64, 66, 134]) },
+  checked.expect_every_read()
+  checked
+}
+
+// A drive with no budget, which is shrunk to `target` after each flush that writes something.
+type ShrunkByHand { checked: Checked, target: ByteCount, missed_targets: Int = 0 }
+
+fn ShrunkByHand.make_calls(edit self, calls: [Call]) {
+  for call in calls {
+    flushed_before = @checked.flushed_pages
+    @checked.make_calls([call])
+    if @checked.flushed_pages > flushed_before and not @checked.drive.shrink(@target) {
+      @missed_targets += 1
+    }
+
+    @checked.note_size()
   }
 }
+
+// The label that a room allows, found by trying each width in turn.
+fn slow_label(options: Options, room: Int) -> (u8, Int) {
+  full_size = 4 * min(2 * Int(options.max_error) + 1, options.pages_per_block) + 2
+  if full_size <= room { return (options.max_error, full_size) }
+
+  var each_side = 0
+  while 4 * (2 * (each_side + 1) + 1) + 2 <= room { each_side += 1 }
+  (u8(each_side), 4 * (2 * each_side + 1) + 2)
+}
+
+// Tests
 
 test "a drive agrees with a plain table" (seed: Int, steps: Steps) {
   var rng = random.new(seed)
@@ -164,6 +222,26 @@ test "a drive agrees with a plain table" (seed: Int, steps: Steps) {
     checked.make_calls(calls_for(step, edit rng))
     checked.expect_agreement()
   }
+}
+
+test "a full drive with no spare flash can be overwritten again and again" {
+  options = Options {
+    capacity: each(319, 320),
+    max_error: each(0, 3, 255),
+    page_size: 4,
+    pages_per_block: 32,
+    spare_percent: 0,
+    buffer_pages: 50,
+  }
+
+  var rng = random.new(1), checked = Checked { drive: Drive(options) }
+  for address in 0..options.capacity { checked.write(address) }
+  for _ in 0..30 {
+    checked.make_calls(calls_for(:write_uneven(rng.below(320), 100, 2), edit rng))
+    checked.expect_agreement()
+  }
+
+  expect checked.drive.report().moved_pages > 0
 }
 
 test "a drive with a budget agrees with a plain table, and with one that's shrunk by hand" (
@@ -206,41 +284,6 @@ test "however a full group is overwritten, a shrink can bring it within two plai
   expect drive.shrink(50)
 }
 
-// The label that a room allows, found by trying each width in turn.
-fn slow_label(options: Options, room: Int) -> (u8, Int) {
-  full_size = 4 * min(2 * Int(options.max_error) + 1, options.pages_per_block) + 2
-  if full_size <= room { return (options.max_error, full_size) }
-
-  var each_side = 0
-  while 4 * (2 * (each_side + 1) + 1) + 2 <= room { each_side += 1 }
-  (u8(each_side), 4 * (2 * each_side + 1) + 2)
-}
-
-// The page that the map guesses for an address.
-pub fn guess_for(drive: Drive, address: Int) -> u32? { drive.store.map.guess(u32(address)) }
-
-// The map's size, added up from its groups and not taken from its running total.
-fn added_up_size(drive: Drive) -> Int { drive.store.map.groups.sum(group => group.memory_size()) }
-
-// The bytes that the largest label beside a live page takes, as read from a copy of the flash.
-fn Drive.largest_label(self) -> Int {
-  var chip = copy @store.flash, largest = 0
-  for address in 0..@options.capacity {
-    guess = @store.map.guess(u32(address)) else continue
-    home = chip.read_page(guess, (_, label) => label.find(u32(address))) else panic("it's listed")
-    size = chip.read_page(home, (_, label) => {
-      var first = home, last = home
-      while first > 0 and label.lists_page(first - 1) { first -= 1 }
-      while label.lists_page(last + 1) { last += 1 }
-      4 * Int(last - first + 1) + 2
-    })
-
-    largest = max(largest, size)
-  }
-
-  largest
-}
-
 test "a drive's labels fit its room, and it acts like one whose error is their reach" (
   seed: Int,
   steps: Steps,
@@ -270,20 +313,6 @@ test "a drive's labels fit its room, and it acts like one whose error is their r
   }
 }
 
-type MaxErrors = List<u8> where it.size <= 3
-
-// Takes the steps and then reads every address, which leaves the last writes in the buffer.
-fn run_workload(take drive: Drive, steps: Steps, seed: Int) -> Checked {
-  var rng = random.new(seed), checked = Checked { drive }
-  for step in steps {
-    checked.make_calls(calls_for(step, edit rng))
-    checked.expect_true_report()
-  }
-
-  checked.expect_every_read()
-  checked
-}
-
 test "a comparison agrees with drives that are run by hand and flushed once" (
   seed: Int,
   steps: Steps,
@@ -303,24 +332,4 @@ test "a comparison agrees with drives that are run by hand and flushed once" (
     expect reports[row].mapped_addresses == by_hand.model.size
     expect reports[row] == by_hand.drive.report()
   }
-}
-
-test "a full drive with no spare flash can be overwritten again and again" {
-  options = Options {
-    capacity: each(319, 320),
-    max_error: each(0, 3, 255),
-    page_size: 4,
-    pages_per_block: 32,
-    spare_percent: 0,
-    buffer_pages: 50,
-  }
-
-  var rng = random.new(1), checked = Checked { drive: Drive(options) }
-  for address in 0..options.capacity { checked.write(address) }
-  for _ in 0..30 {
-    checked.make_calls(calls_for(:write_uneven(rng.below(320), 100, 2), edit rng))
-    checked.expect_agreement()
-  }
-
-  expect checked.drive.report().moved_pages > 0
 }
