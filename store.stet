@@ -6,7 +6,8 @@ import ./device/batch { Batch, PageSize }
 import ./device/blocks { Blocks, Victim }
 import ./device/counter
 import ./device/flash { Flash, Label, Page, PageCount }
-import ./map/address_map { AddressMap, group_size }
+import ./map/address_map { AddressMap }
+import ./map/offsets { group_size }
 import ./order { ascends, has_no_repeats }
 
 pub type Store {

@@ -3,11 +3,9 @@
 
 import ./group { Group, top }
 import ./line { Span }
-import ./offsets { Offsets }
+import ./offsets { Offsets, group_size }
 import ./worklist { Worklist }
 import ../order { ascends }
-
-pub const group_size = 256
 
 pub type AddressMap {
   pub readonly capacity: Size,

@@ -15,7 +15,7 @@
 part proofs/group
 
 import ./cover
-import ./line { Line }
+import ./line { Line, slope_scale }
 import ./offsets { Offsets }
 import ../order { has_no_repeats }
 
@@ -225,7 +225,7 @@ fn keep_visible(
 pub fn Group.each_segment(self, visit: fn(Line, Offsets)) {
   for point, offset in @point_offsets() {
     base_page = @bytes.load_le32(@page_position(point))
-    visit(Line { origin: offset, slope: 256, base_page }, Offsets.of([offset]))
+    visit(Line { origin: offset, slope: slope_scale, base_page }, Offsets.of([offset]))
   }
 
   var rest = @bytes[@long_segments_start()..]

@@ -1,20 +1,25 @@
 // Fits a line to sorted addresses that were written to consecutive flash pages.
 //
-// A line stays inside one group of 256 addresses, so it sees an address as a one-byte offset.
+// A line stays inside one group of addresses, so it sees an address as a one-byte offset.
 
 part proofs/line
 
+import ./offsets { group_size }
 import ../order { ascends }
 
-// Pages per address, in 256ths. It's never above one, since no address takes two pages. Eight bits
-// are enough to follow any regular stride across a group without a miss.
-pub type Slope = Int where 1 <= it <= 256
+// A slope, and the rise that it gives over some distance, count in 256ths of a page.
+pub const slope_scale = 256
+const half_page = slope_scale / 2
+
+// The rise for each address. It's never above a page, since no address takes two. Eight bits are
+// enough to follow any regular stride across a group without a miss.
+pub type Slope = Int where 1 <= it <= slope_scale
 
 // Passes through `base_page` at the offset `origin`.
 pub data Line { origin: u8, slope: Slope, base_page: u32 }
 
 pub fn Line.page_at(self, offset: u8) -> Int {
-  @base_page + ((Int(offset) - @origin) * @slope + 128) / 256
+  @base_page + ((Int(offset) - @origin) * @slope + half_page) / slope_scale
 }
 
 // A line, and how many of the leading offsets it serves.
@@ -40,7 +45,7 @@ spec fn is_nearest(guess: Int, other: Int, page: Int) -> Bool {
 // Fits as many of the leading offsets as one line can serve. The offsets ascend, and `offsets[i]`
 // is on page `first_page + i`.
 pub fn fit(offsets: [u8], first_page: u32, span: Span, max_miss: u8) -> Fit {
-  require 1 <= offsets.size <= 256
+  require 1 <= offsets.size <= group_size
   require span.first <= first_page and first_page + offsets.size - 1 <= span.last
   proved require ascends(offsets)
   claim 1 <= result.count <= offsets.size and result.line.origin == offsets[0]
@@ -58,58 +63,62 @@ pub fn fit(offsets: [u8], first_page: u32, span: Span, max_miss: u8) -> Fit {
     }
   }
 
-  task = Task { offsets, first_page, span, max_miss }
-  best = task.best_trial()
+  request = FitRequest { offsets, first_page, span, max_miss }
+  best = request.best_lines()
 
   // Any slope in the range is safe. The one nearest the chord makes a regular stride exact.
   slope = chord_slope(offsets[..best.count]).clamp(best.slopes.low, best.slopes.high)
-  proof lengths_are_served(task)
+  proof lengths_are_served(request)
   Fit { line: Line { origin: offsets[0], slope, base_page: best.base_page }, count: best.count }
 }
 
-// What `fit` was given.
-type Task { offsets: [u8], first_page: u32, span: Span, max_miss: u8 }
-  claim 1 <= @offsets.size <= 256 and ascends(@offsets)
+// The offsets to fit a line to, the pages that they're on, and the limits on a guess.
+type FitRequest { offsets: [u8], first_page: u32, span: Span, max_miss: u8 }
+  claim 1 <= @offsets.size <= group_size and ascends(@offsets)
   claim @span.first <= @first_page and @first_page + @offsets.size - 1 <= @span.last
 
-// The slopes from `low` through `high`, and the positions of the offsets that set those limits.
-data Slopes { low: u32 = 1, high: u32 = 256, low_from: Size = 0, high_from: Size = 0 }
+// The slopes from `low` through `high`. There are none if `low` is the greater.
+data Slopes { low: u32 = 1, high: u32 = slope_scale }
 
 // The lines from one base page serve at most `count` offsets, and do so with these slopes.
-// `tightest` has the positions of two offsets that no one slope serves, or if all of the offsets
-// are served, of the two that limit the slopes.
-data Trial { base_page: u32, count: Size, slopes: Slopes, tightest: (Size, Size) }
+data LongestLines { base_page: u32, count: Size, slopes: Slopes }
 
-// A base page that's still to be tried. Its lines can't serve more than `most` offsets.
-data Candidate { base_page: u32, most: Size }
+// The positions of the two offsets that limited one base page's slopes the most, from below and
+// from above. If its lines stopped short, no one slope serves both.
+data Limiters { low: Size = 0, high: Size = 0 }
 
-// Finds the base page that beats all of the others.
+// A base page that's still to be tried. Its lines can't serve more than `max_count` offsets.
+data Candidate { base_page: u32, max_count: Size }
+
+// Finds the base page that beats all of the others, and returns its longest lines.
 //
 // Trying each one would take up to 511 passes over the offsets. But two offsets that stop one base
 // page mostly stop all of those on one side of it too, so trying the middle one halves the rest.
-fn Task.best_trial(self) -> Trial {
+fn FitRequest.best_lines(self) -> LongestLines {
   claim @is_sound(result) and every base_page: u32 { @is_no_better(base_page, result) }
 
-  var best = @trial(@first_page)
-  if best.count == @offsets.size or @max_miss == 0 { return best }
+  // The true page wins every tie, so nothing beats it if it serves all of the offsets. And if a
+  // guess may not miss at all, it's the only base page that serves the first one.
+  (from_true_page, first_limiters) = @longest_from(@first_page)
+  if from_true_page.count == @offsets.size or @max_miss == 0 { return from_true_page }
 
-  var candidates = @all_candidates(), tightest = best.tightest
+  var best = from_true_page, limiters = first_limiters, candidates = @all_candidates()
   loop {
     // Any base page that could still beat the best is among the candidates.
-    invariant @is_sound(best) and @are_left(candidates, best) and @has_positions(tightest)
+    invariant @is_sound(best) and @are_left(candidates, best) and @has_positions(limiters)
     decreases candidates.size
 
-    @rule_out(edit candidates, tightest, best)
+    @rule_out(edit candidates, limiters, best)
     if candidates.is_empty() { return best }
 
-    tried = @trial(candidates.remove(candidates.size / 2).base_page)
+    (tried, its_limiters) = @longest_from(candidates.remove(candidates.size / 2).base_page)
     if @beats(tried.base_page, tried.count, best) { best = tried }
-    tightest = tried.tightest
+    limiters = its_limiters
   }
 }
 
 // Every base page that's within `max_miss` and the span, in order.
-fn Task.all_candidates(self) -> List<Candidate> {
+fn FitRequest.all_candidates(self) -> List<Candidate> {
   claim every candidate in result { @is_bounded(candidate) }
   claim every base_page: u32 {
     if @can_start_at(base_page) {
@@ -121,7 +130,7 @@ fn Task.all_candidates(self) -> List<Candidate> {
   latest = min(Int(@first_page) + @max_miss, @span.last)
   candidates = List.filled_by(latest - earliest + 1, i => Candidate {
     base_page: u32(earliest + i),
-    most: @offsets.size,
+    max_count: @offsets.size,
   })
 
   prove every base_page: u32 {
@@ -132,28 +141,34 @@ fn Task.all_candidates(self) -> List<Candidate> {
 }
 
 // Tests each candidate on just two offsets, and drops those that can no longer beat the best.
-fn Task.rule_out(self, edit candidates: List<Candidate>, pair: (Size, Size), best: Trial) {
-  proved require @are_left(candidates, best) and @has_positions(pair)
+fn FitRequest.rule_out(
+  self,
+  edit candidates: List<Candidate>,
+  limiters: Limiters,
+  best: LongestLines,
+) {
+  proved require @are_left(candidates, best) and @has_positions(limiters)
   claim @are_left(candidates, best) and candidates.size <= old candidates.size
 
   for edit candidate in candidates {
-    candidate.most = min(candidate.most, @most_served(candidate.base_page, pair))
+    candidate.max_count = min(candidate.max_count, @max_count_from(candidate.base_page, limiters))
   }
 
-  candidates.retain(candidate => @beats(candidate.base_page, candidate.most, best))
+  candidates.retain(candidate => @beats(candidate.base_page, candidate.max_count, best))
 }
 
-// A limit on how many offsets any line from this base page serves.
-fn Task.most_served(self, base_page: u32, pair: (Size, Size)) -> Size {
-  proved require @can_start_at(base_page) and @has_positions(pair)
+// A limit on how many offsets any line from this base page serves. If no one slope serves both of
+// the limiters, every line stops by the later of them.
+fn FitRequest.max_count_from(self, base_page: u32, limiters: Limiters) -> Size {
+  proved require @can_start_at(base_page) and @has_positions(limiters)
   claim every slope: Slope { @length(base_page, slope) <= result }
 
-  slopes = @narrowed(@narrowed(Slopes {}, base_page, pair.0), base_page, pair.1)
-  if slopes.low > slopes.high { max(pair.0, pair.1) } else { @offsets.size }
+  slopes = @narrowed(@narrowed(Slopes {}, base_page, limiters.low), base_page, limiters.high)
+  if slopes.low > slopes.high { max(limiters.low, limiters.high) } else { @offsets.size }
 }
 
 // More offsets win, then the base page that's nearer the true one, and then the later.
-fn Task.beats(self, base_page: u32, count: Size, best: Trial) -> Bool {
+fn FitRequest.beats(self, base_page: u32, count: Size, best: LongestLines) -> Bool {
   if count != best.count { return count > best.count }
 
   (miss, best_miss) =
@@ -162,56 +177,55 @@ fn Task.beats(self, base_page: u32, count: Size, best: Trial) -> Bool {
 }
 
 // Each offset narrows the range of slopes that serve all of those so far.
-fn Task.trial(self, base_page: u32) -> Trial {
+fn FitRequest.longest_from(self, base_page: u32) -> (LongestLines, Limiters) {
   proved require @can_start_at(base_page)
-  claim result.base_page == base_page and @is_sound(result)
+  claim result.0.base_page == base_page and @is_sound(result.0) and @has_positions(result.1)
 
-  var slopes = Slopes {}
+  var slopes = Slopes {}, limiters = Limiters {}
   for count in 1..@offsets.size {
     invariant every slope: Slope { slopes.has(slope) == (@length(base_page, slope) >= count) }
 
     if @offsets[count] <= @offsets[0] { panic("the offsets ascend") }
 
     next = @narrowed(slopes, base_page, count)
-    if next.low > next.high {
-      return Trial { base_page, count, slopes, tightest: (next.low_from, next.high_from) }
-    }
+    if next.low != slopes.low { limiters.low = count }
+    if next.high != slopes.high { limiters.high = count }
+    if next.low > next.high { return (LongestLines { base_page, count, slopes }, limiters) }
 
     slopes = next
   }
 
-  Trial { base_page, count: @offsets.size, slopes, tightest: (slopes.low_from, slopes.high_from) }
+  (LongestLines { base_page, count: @offsets.size, slopes }, limiters)
 }
 
 // Those of the slopes that also serve the offset at `position`.
-inline fn Task.narrowed(self, slopes: Slopes, base_page: u32, position: Size) -> Slopes {
-  proved require @can_start_at(base_page) and position < @offsets.size and @are_usable(slopes)
-  claim @are_usable(result)
+inline fn FitRequest.narrowed(self, slopes: Slopes, base_page: u32, position: Size) -> Slopes {
+  proved require @can_start_at(base_page) and position < @offsets.size and slopes.are_usable()
+  claim result.are_usable()
   claim every slope: Slope {
     result.has(slope) == (slopes.has(slope) and @allows(base_page, slope, position))
   }
 
+  // A line starts inside the span and never falls, so it can only leave by the span's end.
   page = Int(@first_page) + position
+  (earliest, latest) = (page - @max_miss, min(page + @max_miss, @span.last))
+
+  // A guess is rounded to the nearest page, and a half rounds up. So the line may pass as much as
+  // half a page below the earliest guess, and just under half a page above the latest.
+  least_rise = (earliest - base_page) * slope_scale - half_page
+  most_rise = (latest - base_page) * slope_scale + half_page - 1
+
   distance = Int(@offsets[position]) - @offsets[0]
-  least_rise = (page - @max_miss - base_page) * 256 - 128
-  most_rise = (min(page + @max_miss, @span.last) - base_page) * 256 + 127
-
   var next = slopes
-  if distance * slopes.low < least_rise {
-    (next.low, next.low_from) = (u32(least_rise.ceil_div(distance)), position)
-  }
-
-  if distance * slopes.high > most_rise {
-    (next.high, next.high_from) = (u32(most_rise / distance), position)
-  }
-
+  if distance * slopes.low < least_rise { next.low = u32(least_rise.ceil_div(distance)) }
+  if distance * slopes.high > most_rise { next.high = u32(most_rise / distance) }
   next
 }
 
-// The slope from the first offset to the last, to the nearest 256th.
+// The slope that's nearest to the one from the first offset's page to the last's.
 fn chord_slope(offsets: [u8]) -> Int {
-  require 1 <= offsets.size <= 256
+  require 1 <= offsets.size <= group_size
 
   width = Int(offsets[offsets.size - 1]) - offsets[0]
-  if width == 0 { 256 } else { ((offsets.size - 1) * 256 + width / 2) / width }
+  if width == 0 { slope_scale } else { ((offsets.size - 1) * slope_scale + width / 2) / width }
 }

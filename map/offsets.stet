@@ -2,6 +2,9 @@
 
 part proofs/offsets
 
+// The addresses in a group, each of which has a one-byte offset.
+pub const group_size = 256
+
 pub type Offsets { words: [u64; 4] }
 
 // The members that are less than `end`, in ascending order.

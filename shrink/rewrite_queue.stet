@@ -4,8 +4,9 @@
 // scored when it's compacted, and the queue is only asked when the whole map is.
 
 import ./ranking { Ranking }
-import ../map/address_map { AddressMap, group_size }
+import ../map/address_map { AddressMap }
 import ../map/group { Group }
+import ../map/offsets { group_size }
 
 // What a group takes with two lines that each cover a regular stride.
 const two_plain_lines_size = 50
