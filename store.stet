@@ -119,8 +119,6 @@ pub fn Store.read_group(edit self, index: Size) -> Batch {
   first = index * group_size
   var pages = Batch(@flash.page_size), page = List.filled(@flash.page_size, u8(0))
   for address in first..min(first + group_size, @map.capacity) {
-    invariant @flash.pages() == (old @flash).pages()
-      and @flash.fill_levels() == (old @flash).fill_levels()
     invariant pages.page_size == @flash.page_size and pages.count() <= address - first
     invariant every other: u32 {
       pages.page_for(other) == if first <= other < address { @stored(other) } else { none }
@@ -316,6 +314,8 @@ fn Store.reclaim(edit self, victim: Victim) {
   claim @is_settled() and @has_only_written(old self) and @blocks.free_pages > 0
   claim every address: u32 { @stored(address) == (old self).stored(address) }
 
+  // No drive can trip this. It's for `stet test`, which calls `write` with damaged addresses, and
+  // would otherwise go on to allocate from a full block.
   if victim.live_pages >= @flash.pages_per_block { panic("there are more pages than addresses") }
 
   if victim.live_pages > 0 { @move_out(victim) }

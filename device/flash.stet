@@ -158,9 +158,6 @@ pub fn Flash.program(edit self, first_page: u32, run: [u32], pages: Batch, start
     == (old self).fill_levels().with_item_at(index, (old self).fill_levels()[index] + run.size)
 
   edit block = @blocks[first_page / @pages_per_block]
-  if first_page % @pages_per_block != block.tags.size { panic("pages are programmed in order") }
-  if block.tags.size + run.size > @pages_per_block { panic("a run fits its block") }
-
   block.add_tags(run, @label_reach)
   block.add_contents(pages, start, run.size)
   proof run_is_programmed(

@@ -185,6 +185,8 @@ fn FitRequest.longest_from(self, base_page: u32) -> (LongestLines, Limiters) {
   for count in 1..@offsets.size {
     invariant every slope: Slope { slopes.has(slope) == (@length(base_page, slope) >= count) }
 
+    // No drive can trip this. It's for `stet test`, which calls `fit` with damaged offsets, and
+    // would otherwise divide by zero.
     if @offsets[count] <= @offsets[0] { panic("the offsets ascend") }
 
     next = @narrowed(slopes, base_page, count)

@@ -55,22 +55,6 @@ spec fn has_new_contents(
   }
 }
 
-proof fn block_has_its_pages(
-  blocks: [Block],
-  pages_per_block: PageCount,
-  page_size: PageSize,
-  index: Int,
-) {
-  require 0 <= index < blocks.size
-
-  spec start = index * pages_per_block
-  spec pages = pages_of(blocks, pages_per_block, page_size)
-  claim 0 <= start and start + pages_per_block <= pages.size
-  claim every number in start..start + pages_per_block {
-    pages[number] == page_of(blocks[index], number - start, number, page_size)
-  }
-}
-
 pub proof fn full_block_is_programmed(source: Flash, block: Int) {
   require source.fill_levels().get(block) == source.pages_per_block
 
@@ -106,6 +90,4 @@ proof fn run_is_programmed(
 
   claim has_new_run(old_pages, new_pages, first_page, run, contents, reach)
   claim labels_agree(new_pages, pages_per_block, reach)
-
-  block_has_its_pages(before, pages_per_block, page_size, index)
 }
