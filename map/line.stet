@@ -77,8 +77,10 @@ type FitRequest { offsets: [u8], first_page: u32, span: Span, max_miss: u8 }
   claim 1 <= @offsets.size <= group_size and ascends(@offsets)
   claim @span.first <= @first_page and @first_page + @offsets.size - 1 <= @span.last
 
-// The slopes from `low` through `high`. There are none if `low` is the greater.
+// The slopes from `low` through `high`.
 data Slopes { low: u32 = 1, high: u32 = slope_scale }
+
+fn Slopes.is_empty(self) -> Bool { @low > @high }
 
 // The lines from one base page serve at most `count` offsets, and do so with these slopes.
 data LongestLines { base_page: u32, count: Size, slopes: Slopes }
@@ -86,6 +88,9 @@ data LongestLines { base_page: u32, count: Size, slopes: Slopes }
 // The positions of the two offsets that limited one base page's slopes the most, from below and
 // from above. If its lines stopped short, no one slope serves both.
 data Limiters { low: Size = 0, high: Size = 0 }
+
+// The slopes that serve the offsets that have been tested so far, and which two limit them.
+data Narrowing { slopes: Slopes = Slopes {}, limiters: Limiters = Limiters {} }
 
 // A base page that's still to be tried. Its lines can't serve more than `max_count` offsets.
 data Candidate { base_page: u32, max_count: Size }
@@ -163,8 +168,8 @@ fn FitRequest.max_count_from(self, base_page: u32, limiters: Limiters) -> Size {
   proved require @can_start_at(base_page) and @has_positions(limiters)
   claim every slope: Slope { @length(base_page, slope) <= result }
 
-  slopes = @narrowed(@narrowed(Slopes {}, base_page, limiters.low), base_page, limiters.high)
-  if slopes.low > slopes.high { max(limiters.low, limiters.high) } else { @offsets.size }
+  both = @narrowed(@narrowed(Narrowing {}, base_page, limiters.low), base_page, limiters.high)
+  if both.slopes.is_empty() { max(limiters.low, limiters.high) } else { @offsets.size }
 }
 
 // More offsets win, then the base page that's nearer the true one, and then the later.
@@ -181,31 +186,38 @@ fn FitRequest.longest_from(self, base_page: u32) -> (LongestLines, Limiters) {
   proved require @can_start_at(base_page)
   claim result.0.base_page == base_page and @is_sound(result.0) and @has_positions(result.1)
 
-  var slopes = Slopes {}, limiters = Limiters {}
+  var so_far = Narrowing {}
   for count in 1..@offsets.size {
-    invariant every slope: Slope { slopes.has(slope) == (@length(base_page, slope) >= count) }
+    invariant every slope: Slope {
+      so_far.slopes.has(slope) == (@length(base_page, slope) >= count)
+    }
 
     // No drive can trip this. It's for `stet test`, which calls `fit` with damaged offsets, and
     // would otherwise divide by zero.
     if @offsets[count] <= @offsets[0] { panic("the offsets ascend") }
 
-    next = @narrowed(slopes, base_page, count)
-    if next.low != slopes.low { limiters.low = count }
-    if next.high != slopes.high { limiters.high = count }
-    if next.low > next.high { return (LongestLines { base_page, count, slopes }, limiters) }
+    next = @narrowed(so_far, base_page, count)
+    if next.slopes.is_empty() {
+      return (LongestLines { base_page, count, slopes: so_far.slopes }, next.limiters)
+    }
 
-    slopes = next
+    so_far = next
   }
 
-  (LongestLines { base_page, count: @offsets.size, slopes }, limiters)
+  (LongestLines { base_page, count: @offsets.size, slopes: so_far.slopes }, so_far.limiters)
 }
 
-// Those of the slopes that also serve the offset at `position`.
-inline fn FitRequest.narrowed(self, slopes: Slopes, base_page: u32, position: Size) -> Slopes {
-  proved require @can_start_at(base_page) and position < @offsets.size and slopes.are_usable()
-  claim result.are_usable()
+// Keeps the slopes that also serve the offset at `position`.
+inline fn FitRequest.narrowed(
+  self,
+  so_far: Narrowing,
+  base_page: u32,
+  position: Size,
+) -> Narrowing {
+  proved require @can_start_at(base_page) and position < @offsets.size and @is_usable(so_far)
+  claim @is_usable(result)
   claim every slope: Slope {
-    result.has(slope) == (slopes.has(slope) and @allows(base_page, slope, position))
+    result.slopes.has(slope) == (so_far.slopes.has(slope) and @allows(base_page, slope, position))
   }
 
   // A line starts inside the span and never falls, so it can only leave by the span's end.
@@ -218,9 +230,15 @@ inline fn FitRequest.narrowed(self, slopes: Slopes, base_page: u32, position: Si
   most_rise = (latest - base_page) * slope_scale + half_page - 1
 
   distance = Int(@offsets[position]) - @offsets[0]
-  var next = slopes
-  if distance * slopes.low < least_rise { next.low = u32(least_rise.ceil_div(distance)) }
-  if distance * slopes.high > most_rise { next.high = u32(most_rise / distance) }
+  var next = so_far
+  if distance * so_far.slopes.low < least_rise {
+    (next.slopes.low, next.limiters.low) = (u32(least_rise.ceil_div(distance)), position)
+  }
+
+  if distance * so_far.slopes.high > most_rise {
+    (next.slopes.high, next.limiters.high) = (u32(most_rise / distance), position)
+  }
+
   next
 }
 

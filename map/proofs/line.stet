@@ -4,10 +4,12 @@ part of line
 
 spec fn Slopes.has(self, slope: Int) -> Bool { @low <= slope <= @high }
 
-spec fn Slopes.are_usable(self) -> Bool { 1 <= @low and @high <= 256 }
-
 spec fn FitRequest.has_positions(self, limiters: Limiters) -> Bool {
   limiters.low < @offsets.size and limiters.high < @offsets.size
+}
+
+spec fn FitRequest.is_usable(self, narrowing: Narrowing) -> Bool {
+  1 <= narrowing.slopes.low and narrowing.slopes.high <= 256 and @has_positions(narrowing.limiters)
 }
 
 // A line from this base page serves the first offset.
