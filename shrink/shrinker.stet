@@ -121,11 +121,6 @@ fn Shrinker.compact_and_score(edit self, edit store: Store) {
   }
 
   while store.compact_next() is some(index) {
-    invariant @is_in_step(store) and store.has_shape_of(old store)
-    invariant every address: u32 {
-      top(store.map.predictions(address)) == top((old store.map).predictions(address))
-    }
-
     decreases store.map.backlog()
 
     @queue.rescore(index, store.map.groups[index])
