@@ -1,10 +1,34 @@
 // Comparing errors on one workload. test/catch_comparison.stet has the ways to catch a failure.
 
-import flashmap { Options, Problem, Report, compare_errors }
+import flashmap { Options, Problem, Report, compare_errors, format_reports }
 import random
 import ./helpers { write_and_flush }
 
 // What an error trades
+
+test "the README's example gives the table that it shows" {
+  reports = compare_errors(
+    Options { capacity: 65_536, page_size: 4 },
+    [0, 1, 4, 16],
+    (edit drive) => {
+      var rng = random.new(1)
+      for address in 0..65_536 {
+        if rng.below(3) > 0 { drive.write(address, "data") }
+      }
+
+      drive.flush()
+      for address in 0..65_536 { _ = drive.read(address) }
+    },
+  )
+
+  expect format_reports(reports).lines() == [
+    "error  segments  map bytes  smaller  extra reads  label bytes  peak bytes  write amp  over budget",
+    "    0     6,713     78,844     3.3x         0.0%            6      78,844       1.00            0",
+    "    1     1,563     31,238     8.4x        53.9%           14      31,238       1.00            0",
+    "    4       491     20,936    12.5x        77.8%           38      20,936       1.00            0",
+    "   16       424     20,320    12.9x        80.7%          134      20,320       1.00            0",
+  ]
+}
 
 test "a larger error trades extra reads for a smaller map" {
   var second_reads = List<Int>()
