@@ -404,6 +404,9 @@ fn flush_buffer(
 
   claim if budget is none { shrinker.rewritten_pages == old shrinker.rewritten_pages }
 
+  // The shrinker hears of every flush's pages.
+  claim if (old buffer).count() > 0 { Shrinker.write_flushed called }
+
   if buffer.count() == 0 { return }
 
   buffer.drain((edit pages) => shrinker.write_flushed(edit store, edit pages))

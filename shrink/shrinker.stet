@@ -12,7 +12,7 @@ pub type Shrinker {
   pub readonly queue: RewriteQueue,
   pub readonly rewritten_pages: Int = 0,
   pub readonly flushes_over_budget: Int = 0,
-  // Each public method that can enlarge the map brings this up to date before it returns.
+  // The map's size is noted after a flush's writes, and at the end of a shrink or a compaction.
   pub readonly peak_map_bytes: i128,
 }
 
